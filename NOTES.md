@@ -1,0 +1,18 @@
+# Notes
+
+## Open questions
+- SPEC.md doesn't say what "those nearest to any position" are. Here the caller says how many it
+  wants, and gets them nearest first.
+- SPEC.md leaves the multiple for even spacing open. Here it's 2.
+- SPEC.md doesn't say how much denser the recent past or the start should be. Here gaps grow in
+  proportion to the distance from that end, so each doubling of the distance gets a similar share
+  of the slots.
+
+## Rules that must always hold
+1. Every item that I get back comes with the exact position at which I added it.
+2. The same spacing, capacity and count always leave the same positions in the same slots, whatever
+   the items were.
+3. A kept item never moves. Adding an item writes to one slot at most.
+4. The buffer never outgrows its capacity, and drops nothing until it's full.
+5. Under even spacing, no gap is more than 2 × count / capacity once the buffer is full.
+6. When I ask for the items nearest to a position, no nearer one is left out.
