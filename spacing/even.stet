@@ -1,0 +1,90 @@
+// Even spacing, which the other spacings are built on.
+//
+// The buffer first fills with positions 0, 1, 2 and so on. From then on it takes only multiples of
+// 2, and each overwrites the latest odd position that's left. When those have run out it takes only
+// multiples of 4, which overwrite the odd multiples of 2, and so on. With five slots:
+//
+//     count   slots
+//     5       0  1  2  3  4
+//     7       0  1  2  6  4
+//     9       0  8  2  6  4
+//     13      0  8  2 12  4
+//     17      0  8 16 12  4
+//
+// A position and the one that overwrites it always add up to a multiple of 2 × capacity - 1, which
+// is 9 here. So a slot follows from the position's remainder, and needs no record of the past.
+import ../numbers { Capacity, Count, Position, Slot }
+
+part proofs/even
+
+// Whether the position is in the buffer after `count` items.
+pub fn holds(capacity: Capacity, count: Count, position: Position) -> Bool {
+  claim result == is_held(capacity, count, position)
+
+  position < count and (position == 0 or count <= successor(capacity, position))
+}
+
+// The slot that a position is in for as long as the buffer holds it.
+pub fn slot_of(capacity: Capacity, position: Position) -> Slot {
+  claim result < capacity and result == folded(capacity, position)
+
+  period = 2 * capacity - 1
+  remainder = position % period
+  min(remainder, period - remainder)
+}
+
+// The position that's in a slot after `count` items. It takes at most 63 steps, since each
+// successor has more trailing zeros than the last.
+pub fn position_in(capacity: Capacity, count: Count, slot: Slot) -> Position {
+  require slot < capacity, slot < count
+  claim is_held(capacity, count, result) and folded(capacity, result) == slot
+
+  if slot == 0 { return 0 }
+  var position: Position = slot
+  loop {
+    invariant 0 < position < count and is_held(capacity, position + 1, position)
+    invariant folded(capacity, position) == slot
+    decreases count - position
+
+    next = successor(capacity, position)
+    if next >= count { return position }
+    proof successor_takes_slot(capacity, position)
+    position = Int(next)
+  }
+}
+
+// The position that overwrites this one, which may be too far off to fit in an Int. For a position
+// that isn't kept, it's an earlier one.
+fn successor(capacity: Capacity, position: Position) -> i128 {
+  require position > 0
+  claim result == mirror(capacity, position) - position
+
+  proof mirror_is_product(capacity, position)
+  i128(2 * capacity - 1) * i128(lowest_bit(position)) - i128(position)
+}
+
+// The largest power of two that divides n.
+pub fn lowest_bit(n: Position) -> Position {
+  require n > 0
+  claim 1 <= result <= n
+
+  n & -n
+}
+
+// The claims above are written in terms of these definitions.
+
+pub spec fn is_held(capacity: Int, count: Int, position: Int) -> Bool {
+  0 <= position < count and (position == 0 or position + count <= mirror(capacity, position))
+}
+
+// What a position and its successor add up to.
+pub spec fn mirror(capacity: Int, position: Int) -> Int {
+  if position <= 0 or position % 2 == 1 { return 2 * capacity - 1 }
+  2 * mirror(capacity, position / 2)
+}
+
+pub spec fn folded(capacity: Int, position: Int) -> Int {
+  if capacity < 1 { return 0 }
+  period = 2 * capacity - 1
+  min(position % period, period - position % period)
+}

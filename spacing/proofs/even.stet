@@ -1,0 +1,75 @@
+part of even
+
+proof fn lowest_bit_halves(n: Position) {
+  require n > 0
+  claim if n % 2 == 1 { lowest_bit(n) == 1 } else { lowest_bit(n) == 2 * lowest_bit(n / 2) } by bits
+}
+
+proof fn mirror_is_product(capacity: Int, position: Position) {
+  require position > 0
+  claim mirror(capacity, position) == (2 * capacity - 1) * lowest_bit(position)
+
+  lowest_bit_halves(position)
+  if position % 2 == 0 { mirror_is_product(capacity, position / 2) }
+}
+
+// Doubling a position moves it from one slot to another in a way that can be undone.
+proof fn folded_doubles(capacity: Int, position: Int) {
+  require capacity >= 1, position >= 0
+
+  spec slot = folded(capacity, position)
+  claim 0 <= slot < capacity
+  claim folded(capacity, 2 * position) == min(2 * slot, 2 * capacity - 1 - 2 * slot)
+
+  period = 2 * capacity - 1
+  quotient = position / period
+  remainder = position % period
+  if 2 * remainder < period {
+    division_is_unique(2 * position, period, 2 * quotient, 2 * remainder)
+  } else {
+    division_is_unique(2 * position, period, 2 * quotient + 1, 2 * remainder - period)
+  }
+}
+
+// The successor of a kept position is kept too, and goes in the same slot.
+proof fn successor_takes_slot(capacity: Int, position: Int) {
+  require capacity >= 1, position > 0, is_held(capacity, position + 1, position)
+
+  spec next = mirror(capacity, position) - position
+  claim next > position and is_held(capacity, next + 1, next)
+  claim folded(capacity, next) == folded(capacity, position)
+
+  decreases position
+
+  if position % 2 == 0 {
+    half = position / 2
+    successor_takes_slot(capacity, half)
+    folded_doubles(capacity, half)
+    folded_doubles(capacity, mirror(capacity, half) - half)
+  } else {
+    first_are_kept(capacity, next / 2)
+  }
+}
+
+// The buffer drops nothing until it's full.
+pub proof fn first_are_kept(capacity: Int, position: Int) {
+  require 0 <= position < capacity
+  claim mirror(capacity, position) >= 2 * capacity - 1
+  claim is_held(capacity, capacity, position) and folded(capacity, position) == position
+  decreases position
+
+  if position > 0 { first_are_kept(capacity, position / 2) }
+}
+
+// Two positions that are held at the same time are in different slots.
+pub proof fn slots_differ(capacity: Int, count: Int, a: Int, b: Int) {
+  require capacity >= 1, is_held(capacity, count, a), is_held(capacity, count, b), a != b
+  claim folded(capacity, a) != folded(capacity, b)
+  decreases a + b
+
+  if a % 2 == 0 and b % 2 == 0 {
+    slots_differ(capacity, (count + 1) / 2, a / 2, b / 2)
+    folded_doubles(capacity, a / 2)
+    folded_doubles(capacity, b / 2)
+  }
+}
