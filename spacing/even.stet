@@ -17,6 +17,16 @@ import ../numbers { Capacity, Count, Position, Slot }
 
 part proofs/even
 
+// The slot that an arriving position is written to, if it's kept.
+pub fn slot_for(capacity: Capacity, position: Position) -> Slot? {
+  claim (result is not none) == is_held(capacity, position + 1, position)
+  claim if result is some(slot) { slot < capacity and slot == folded(capacity, position) }
+  claim if position < capacity { result == some(position) }
+
+  proof if position < capacity { first_are_kept(capacity, position) }
+  if holds(capacity, position + 1, position) { slot_of(capacity, position) } else { none }
+}
+
 // Whether the position is in the buffer after `count` items.
 pub fn holds(capacity: Capacity, count: Count, position: Position) -> Bool {
   claim result == is_held(capacity, count, position)
@@ -38,6 +48,9 @@ pub fn slot_of(capacity: Capacity, position: Position) -> Slot {
 pub fn position_in(capacity: Capacity, count: Count, slot: Slot) -> Position {
   require slot < capacity, slot < count
   claim is_held(capacity, count, result) and folded(capacity, result) == slot
+  claim every later in result + 1..count { slot_for(capacity, later) != some(slot) } by {
+    if is_held(capacity, later + 1, later) { slots_differ(capacity, later + 1, result, later) }
+  }
 
   if slot == 0 { return 0 }
   var position: Position = slot

@@ -32,10 +32,7 @@ test "it matches a buffer that stores its positions" {
   capacity = each(1..=20)
   var model = Model { capacity }
   for position in 0..700 {
-    count = position + 1
-    slot = model.push(position)
-    expect holds(capacity, count, position) == (slot is not none)
-    if slot is some(written) { expect slot_of(capacity, position) == written }
-    expect slots_after(capacity, count) == model.positions
+    expect slot_for(capacity, position) == model.push(position)
+    expect slots_after(capacity, position + 1) == model.positions
   }
 }

@@ -1,0 +1,38 @@
+// Which position goes in which slot, for a buffer whose items are stored elsewhere.
+import ./numbers { Capacity, Count, Position, Slot }
+import ./spacing/even
+
+// Where in the stream the kept items are densest.
+pub type Spacing = even
+
+// It has no state, so its answers depend on nothing but a count or a position.
+pub data Layout { spacing: Spacing, capacity: Capacity }
+
+// The slot that the item at this position is to be written to, or none if it isn't to be kept.
+pub fn Layout.slot_for(self, position: Position) -> Slot? {
+  claim if result is some(slot) { slot < @capacity }
+  claim if position < @capacity { result == some(position) }
+
+  match @spacing {
+    :even => even.slot_for(@capacity, position)
+  }
+}
+
+// The position of the item that's in a slot after `count` items, or none if the slot is still
+// empty or doesn't exist.
+pub fn Layout.position_in(self, slot: Int, count: Count) -> Position? {
+  claim (result is not none) == (0 <= slot < min(@capacity, count))
+  claim if result is some(position) { @is_last_write(position, slot, count) }
+
+  if not (0 <= slot < min(@capacity, count)) { return none }
+  match @spacing {
+    :even => even.position_in(@capacity, count, slot)
+  }
+}
+
+// Whether, of the first `count` items, the one at this position was the last to go in the slot.
+pub spec fn Layout.is_last_write(self, position: Position, slot: Int, count: Count) -> Bool {
+  position < count
+    and @slot_for(position) == some(slot)
+    and every later in position + 1..count { @slot_for(later) != some(slot) }
+}
