@@ -8,6 +8,9 @@ pub type Spacing = even
 // It has no state, so its answers depend on nothing but a count or a position.
 pub data Layout { spacing: Spacing, capacity: Capacity }
 
+// A kept item's position in the stream, and the slot that it's in.
+pub data Place { position: Position, slot: Slot }
+
 // The slot that the item at this position is to be written to, or none if it isn't to be kept.
 pub fn Layout.slot_for(self, position: Position) -> Slot? {
   claim if result is some(slot) { slot < @capacity }
@@ -28,6 +31,28 @@ pub fn Layout.position_in(self, slot: Int, count: Count) -> Position? {
   match @spacing {
     :even => even.position_in(@capacity, count, slot)
   }
+}
+
+// Every slot that's in use after `count` items, oldest item first.
+pub fn Layout.places(self, count: Count) -> List<Place> {
+  claim result.size == min(@capacity, count)
+  claim every place in result { @position_in(place.slot, count) == some(place.position) }
+  claim every slot in 0..result.size {
+    any place in result { place.slot == slot }
+  }
+
+  claim every i in 0..result.size {
+    every j in 0..i { result[j].position < result[i].position }
+  }
+
+  var places = List<Place>()
+  for slot in 0..min(@capacity, count) {
+    position = @position_in(slot, count) else panic("the slot is in use")
+    places.push(Place { position, slot })
+  }
+
+  places.sort_by_int(place => place.position)
+  places
 }
 
 // Whether, of the first `count` items, the one at this position was the last to go in the slot.

@@ -12,3 +12,65 @@ pub type Position = numbers.Position
 pub type Slot = numbers.Slot
 pub type Spacing = layout.Spacing
 pub type Layout = layout.Layout
+pub type Place = layout.Place
+
+// A kept item, and how many items came before it in the stream.
+pub data Reading<T: Owned> { position: Position, item: T }
+
+// `count` includes the items that were dropped. `slots` is in storage order, not stream order.
+pub type History<T: Owned> {
+  pub readonly layout: Layout,
+  pub readonly count: Count,
+  pub readonly slots: List<T>,
+}
+  claim @slots.size == min(@layout.capacity, @count)
+
+// The count has reached the largest Int, which takes 292 years at one item a nanosecond.
+pub data TooLong {}
+
+TooLong is Shown {
+  fn text(self) -> Text { "the stream has more items than can be counted" }
+}
+
+// Makes an empty history, and sets aside the memory for all of its slots.
+pub fn History.new(spacing: Spacing, capacity: Capacity) -> History<T> {
+  claim result.layout == Layout { spacing, capacity } and result.count == 0
+
+  var slots = List<T>()
+  slots.reserve(capacity)
+  History { layout: Layout { spacing, capacity }, count: 0, slots }
+}
+
+// Adds the stream's next item, which is either written to one slot or dropped.
+pub fn History.push(edit self, take item: T) fails TooLong {
+  claim fails == (old @count == Int.max_value())
+  claim if fails { identical(self, old self) }
+  claim if succeeds { @count == old @count + 1 and @layout == old @layout }
+
+  // The item goes in the slot that the layout gives, and every other slot stays as it was.
+  claim if succeeds {
+    every slot in 0..@slots.size {
+      if @layout.slot_for(old @count) == some(slot) {
+        identical(@slots[slot], old item)
+      } else {
+        slot < old @slots.size and identical(@slots[slot], (old @slots)[slot])
+      }
+    }
+  }
+
+  position = Position.of(@count) else fail TooLong {}
+  if @layout.slot_for(position) is some(slot) {
+    if slot == @slots.size { @slots.push(item) } else { @slots[slot] = item }
+  }
+
+  @count += 1
+}
+
+// Copies of all the kept items, oldest first.
+pub fn History.readings<T: Owned + Copy>(self) -> List<Reading<T>> {
+  @readings_at(@layout.places(@count))
+}
+
+fn History.readings_at<T: Owned + Copy>(self, places: [Place]) -> List<Reading<T>> {
+  places.map(place => Reading { position: place.position, item: @slots[place.slot] })
+}

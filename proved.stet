@@ -1,0 +1,41 @@
+// Laws about a whole stream. Each is a function that makes the calls that a user would. This file
+// is only here for its proofs, and the package's users can't import it.
+import ./thinned { Capacity, History, Reading, Spacing }
+
+// Whatever the stream, each reading is the very item that arrived at its position.
+pub fn readings_of(spacing: Spacing, capacity: Capacity, stream: [Text]) -> List<Reading<Text>> {
+  claim succeeds and result.size == min(capacity, stream.size)
+  claim succeeds and every reading in result {
+    reading.position < stream.size and reading.item == stream[reading.position]
+  }
+
+  claim succeeds and every i in 1..result.size { result[i - 1].position < result[i].position }
+
+  history_of(spacing, capacity, stream).readings()
+}
+
+fn history_of(spacing: Spacing, capacity: Capacity, stream: [Text]) -> History<Text> {
+  claim succeeds and result.count == stream.size and is_record_of(result, stream)
+  claim succeeds and result.layout.spacing == spacing and result.layout.capacity == capacity
+
+  var history = History<Text>.new(spacing, capacity)
+  for at, item in stream {
+    invariant history.count == at and is_record_of(history, stream)
+    invariant history.layout.spacing == spacing and history.layout.capacity == capacity
+
+    history.push(item)
+  }
+
+  history
+}
+
+// Each slot has the last item of the stream so far that was written to it.
+spec fn is_record_of(history: History<Text>, stream: [Text]) -> Bool {
+  history.count <= stream.size and every slot in 0..history.slots.size {
+    every position in 0..history.count {
+      if history.layout.is_last_write(position, slot, history.count) {
+        history.slots[slot] == stream[position]
+      }
+    }
+  }
+}

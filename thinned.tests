@@ -1,0 +1,45 @@
+// Each item names its own position, so a wrong position shows.
+fn history_of(spacing: Spacing, capacity: Capacity, count: Count) -> History<Text> {
+  var history = History<Text>.new(spacing, capacity)
+  for position in 0..count { history.push("item {position}") }
+  history
+}
+
+fn positions(readings: [Reading<Text>]) -> List<Int> { readings.map(reading => reading.position) }
+
+expect history_of(:even, 5, 0).readings() == []
+expect positions(history_of(:even, 5, 3).readings()) == [0, 1, 2]
+expect positions(history_of(:even, 5, 17).readings()) == [0, 4, 8, 12, 16]
+expect history_of(:even, 3, 5).slots == ["item 0", "item 4", "item 2"]
+
+test "every reading has its exact position, and no item moves" {
+  capacity = each(1, 2, 3, 8, 13, 50)
+  var history = History<Text>.new(each(Spacing.all), capacity)
+  for count in 1..=1000 {
+    before = copy history.slots
+    item = "item {count - 1}"
+    history.push(item)
+    for slot, kept in history.slots { expect kept == item or kept == before[slot] }
+
+    readings = history.readings()
+    expect readings.size == min(capacity, count)
+    expect positions(readings).is_sorted() and Set.of(positions(readings)).size == readings.size
+    expect readings.all(reading => reading.item == "item {reading.position}")
+  }
+}
+
+test "the positions don't depend on the items" (spacing: Spacing, items: List<u8>) {
+  var history = History<u8>.new(spacing, 4)
+  for item in items { history.push(item) }
+  expect history.readings().map(reading => reading.position)
+    == positions(history_of(spacing, 4, items.size).readings())
+}
+
+test "a count that can't grow is refused, and nothing changes" {
+  var history = history_of(:even, 2, 2)
+  history.count = Int.max_value() - 1
+  history.push("last")
+  before = copy history
+  expect history.push("one too many") fails TooLong {}
+  expect history == before
+}
