@@ -2,6 +2,8 @@
 import ./numbers { Capacity, Count, Position, Slot }
 import ./spacing/even
 
+part proofs/layout
+
 // Where in the stream the kept items are densest.
 pub type Spacing = even
 
@@ -45,6 +47,12 @@ pub fn Layout.places(self, count: Count) -> List<Place> {
     every j in 0..i { result[j].position < result[i].position }
   }
 
+  // Under even spacing the first item stays, and no gap reaches 2 × count / capacity.
+  claim if @spacing == :even and count >= @capacity {
+    result[0].position == 0
+      and every i in 0..result.size { gap_after(result, i, count) * @capacity < 2 * count }
+  }
+
   var places = List<Place>()
   for slot in 0..min(@capacity, count) {
     position = @position_in(slot, count) else panic("the slot is in use")
@@ -52,6 +60,13 @@ pub fn Layout.places(self, count: Count) -> List<Place> {
   }
 
   places.sort_by_int(place => place.position)
+  proof if @spacing == :even and count >= @capacity {
+    even_place(self, count, places, 0)
+    prove every i in 0..places.size { gap_after(places, i, count) * @capacity < 2 * count } by {
+      even_gap(self, count, places, i)
+    }
+  }
+
   places
 }
 
@@ -60,4 +75,11 @@ pub spec fn Layout.is_last_write(self, position: Position, slot: Int, count: Cou
   position < count
     and @slot_for(position) == some(slot)
     and every later in position + 1..count { @slot_for(later) != some(slot) }
+}
+
+// How far it is from one place to the next, or from the last to the end of the stream.
+pub spec fn gap_after(places: [Place], i: Int, count: Int) -> Int {
+  require 0 <= i < places.size
+
+  (if i + 1 < places.size { places[i + 1].position } else { count }) - places[i].position
 }

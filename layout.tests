@@ -40,3 +40,29 @@ test "the largest capacity and count don't overflow" {
   position = layout.position_in(slot, Int.max_value()) else panic("the buffer is full")
   expect layout.slot_for(position) == slot
 }
+
+// Counts from a full buffer up to the largest Int. Gaps are widest just after a round count.
+fn telling_counts(capacity: Capacity) -> List<Int> {
+  var counts: List<Int> = [Int.max_value()]
+  for count in capacity..4 * capacity by 1 + capacity / 16 { counts.push(count) }
+  for shift in 0..(63 - (2 * capacity).bit_width()) {
+    round = capacity << shift
+    counts.extend([round, round + 1, round + round / 3, (1 << round.bit_width()) + 1])
+  }
+
+  counts
+}
+
+// The distance from each kept position to the next, and from the last to the end of the stream.
+fn gaps(places: [Place], count: Count) -> List<Int> {
+  List.filled_by(places.size, i => (places.get(i + 1)?.position else count) - places[i].position)
+}
+
+test "under even spacing, no gap reaches twice the count over the capacity" {
+  layout = Layout { spacing: :even, capacity: each(1, 2, 3, 10, 64, 255, 300) }
+  for count in telling_counts(layout.capacity) {
+    places = layout.places(count)
+    expect places[0].position == 0
+    expect gaps(places, count).all(gap => i128(gap) * layout.capacity < 2 * i128(count))
+  }
+}

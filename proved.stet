@@ -11,6 +11,15 @@ pub fn readings_of(spacing: Spacing, capacity: Capacity, stream: [Text]) -> List
 
   claim succeeds and every i in 1..result.size { result[i - 1].position < result[i].position }
 
+  // Under even spacing, no gap reaches 2 × count / capacity, between readings or at either end.
+  claim if succeeds and spacing == :even and stream.size >= capacity {
+    result[0].position == 0
+      and (stream.size - result[capacity - 1].position) * capacity < 2 * stream.size
+      and every i in 1..capacity {
+        (result[i].position - result[i - 1].position) * capacity < 2 * stream.size
+      }
+  }
+
   history_of(spacing, capacity, stream).readings()
 }
 

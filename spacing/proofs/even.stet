@@ -73,3 +73,51 @@ pub proof fn slots_differ(capacity: Int, count: Int, a: Int, b: Int) {
     folded_doubles(capacity, b / 2)
   }
 }
+
+// The widest gap after `count` items, which is the least power of two that's at least
+// count / capacity.
+pub spec fn stride(capacity: Int, count: Int) -> Int {
+  claim result >= 1
+  claim result == 1 or result * capacity <= 2 * (count - 1)
+  decreases max(count, 0)
+
+  if capacity < 1 or count <= capacity { return 1 }
+  2 * stride(capacity, (count + 1) / 2)
+}
+
+// The next multiple of the stride after a position.
+pub spec fn next_on_stride(capacity: Int, count: Int, position: Int) -> Int {
+  decreases max(count, 0)
+
+  if capacity < 1 or count <= capacity { return position + 1 }
+  2 * next_on_stride(capacity, (count + 1) / 2, position / 2)
+}
+
+// The buffer holds every multiple of the stride that has arrived.
+pub proof fn stride_is_held(capacity: Int, count: Int, position: Int) {
+  require capacity >= 1, count >= 0, position >= 0
+
+  spec next = next_on_stride(capacity, count, position)
+  claim position < next <= position + stride(capacity, count)
+  claim next >= count or is_held(capacity, count, next)
+
+  decreases count
+
+  if count > capacity {
+    stride_is_held(capacity, (count + 1) / 2, position / 2)
+  } else if position + 1 < count {
+    first_are_kept(capacity, position + 1)
+  }
+}
+
+// A position that's held was kept when it arrived, and nothing has been written over it since.
+pub proof fn held_is_in_its_slot(capacity: Capacity, count: Count, position: Position) {
+  require is_held(capacity, count, position)
+
+  spec slot = folded(capacity, position)
+  claim 0 <= slot < min(capacity, count) and position_in(capacity, count, slot) == position
+
+  folded_doubles(capacity, position)
+  found = position_in(capacity, count, folded(capacity, position))
+  if found != position { slots_differ(capacity, count, found, position) }
+}

@@ -1,0 +1,35 @@
+part of layout
+
+spec fn lists_all_in_order(layout: Layout, count: Count, places: [Place]) -> Bool {
+  (every place in places {
+    layout.position_in(place.slot, count) == some(place.position)
+  })
+    and (every slot in 0..min(layout.capacity, count) {
+      any place in places { place.slot == slot }
+    })
+    and every i in 0..places.size {
+      every j in 0..i { places[j].position < places[i].position }
+    }
+}
+
+// Each position that even spacing holds is among the places.
+proof fn even_place(layout: Layout, count: Count, places: [Place], position: Position) {
+  require layout.spacing == :even, lists_all_in_order(layout, count, places)
+  require even.is_held(layout.capacity, count, position)
+  claim any place in places { place.position == position }
+
+  even.held_is_in_its_slot(layout.capacity, count, position)
+}
+
+// A gap can't pass the next multiple of the stride, since that's among the places.
+proof fn even_gap(layout: Layout, count: Count, places: [Place], i: Int) {
+  require layout.spacing == :even, lists_all_in_order(layout, count, places)
+  require count >= layout.capacity, 0 <= i < places.size
+  claim gap_after(places, i, count) * layout.capacity < 2 * count
+
+  even.stride_is_held(layout.capacity, count, places[i].position)
+  next = even.next_on_stride(layout.capacity, count, places[i].position)
+  if next < count { even_place(layout, count, places, next) }
+  prove gap_after(places, i, count) <= even.stride(layout.capacity, count)
+  mul_monotonic(gap_after(places, i, count), even.stride(layout.capacity, count), layout.capacity)
+}
