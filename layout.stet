@@ -1,11 +1,12 @@
 // Which position goes in which slot, for a buffer whose items are stored elsewhere.
 import ./numbers { Capacity, Count, Position, Slot }
 import ./spacing/even
+import ./spacing/start
 
 part proofs/layout
 
-// Where in the stream the kept items are densest.
-pub type Spacing = even
+// Whether the kept items are spread evenly, or are densest at the start of the stream.
+pub type Spacing = even | start
 
 // It has no state, so its answers depend on nothing but a count or a position.
 pub data Layout { spacing: Spacing, capacity: Capacity }
@@ -20,6 +21,7 @@ pub fn Layout.slot_for(self, position: Position) -> Slot? {
 
   match @spacing {
     :even => even.slot_for(@capacity, position)
+    :start => start.slot_for(@capacity, position)
   }
 }
 
@@ -29,9 +31,13 @@ pub fn Layout.position_in(self, slot: Int, count: Count) -> Position? {
   claim (result is not none) == (0 <= slot < min(@capacity, count))
   claim if result is some(position) { @is_last_write(position, slot, count) }
 
+  // The first item is kept for good.
+  claim if (@spacing is :even | :start) and slot == 0 and count > 0 { result == some(0) }
+
   if not (0 <= slot < min(@capacity, count)) { return none }
   match @spacing {
     :even => even.position_in(@capacity, count, slot)
+    :start => start.position_in(@capacity, count, slot)
   }
 }
 
@@ -60,13 +66,8 @@ pub fn Layout.places(self, count: Count) -> List<Place> {
   }
 
   places.sort_by_int(place => place.position)
-  proof if @spacing == :even and count >= @capacity {
-    even_place(self, count, places, 0)
-    prove every i in 0..places.size { gap_after(places, i, count) * @capacity < 2 * count } by {
-      even_gap(self, count, places, i)
-    }
-  }
-
+  prove lists_all_in_order(self, count, places)
+  proof even_gaps(self, count, places)
   places
 }
 

@@ -66,3 +66,24 @@ test "under even spacing, no gap reaches twice the count over the capacity" {
     expect gaps(places, count).all(gap => i128(gap) * layout.capacity < 2 * i128(count))
   }
 }
+
+// README.md's bound on the gap at some distance from the dense end of the stream.
+fn gap_limit(capacity: Capacity, count: Count, distance: Int) -> F64 {
+  doublings = (F64(count) / F64(capacity)).log2()
+  4.0 * (doublings + 2.0) * max(1.0, F64(distance) / F64(capacity))
+}
+
+test "under start spacing, gaps never shrink, and grow in proportion to the position" {
+  layout = Layout { spacing: :start, capacity: each(64, 65, 100, 127, 256, 300) }
+  for count in telling_counts(layout.capacity) {
+    places = layout.places(count)
+    widths = gaps(places, count)
+    expect places[0].position == 0
+
+    // The last gap is still growing.
+    expect widths[..widths.size - 1].is_sorted()
+    for i, place in places {
+      expect F64(widths[i]) <= gap_limit(layout.capacity, count, place.position)
+    }
+  }
+}

@@ -33,3 +33,21 @@ proof fn even_gap(layout: Layout, count: Count, places: [Place], i: Int) {
   prove gap_after(places, i, count) <= even.stride(layout.capacity, count)
   mul_monotonic(gap_after(places, i, count), even.stride(layout.capacity, count), layout.capacity)
 }
+
+proof fn even_gaps(layout: Layout, count: Count, places: [Place]) {
+  require lists_all_in_order(layout, count, places)
+  claim if layout.spacing == :even and count >= layout.capacity {
+    places.size > 0
+      and places[0].position == 0
+      and every i in 0..places.size { gap_after(places, i, count) * layout.capacity < 2 * count }
+  }
+
+  if layout.spacing == :even and count >= layout.capacity {
+    even_place(layout, count, places, 0)
+    prove every i in 0..places.size {
+      gap_after(places, i, count) * layout.capacity < 2 * count
+    } by {
+      even_gap(layout, count, places, i)
+    }
+  }
+}

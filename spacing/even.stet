@@ -48,6 +48,7 @@ pub fn slot_of(capacity: Capacity, position: Position) -> Slot {
 pub fn position_in(capacity: Capacity, count: Count, slot: Slot) -> Position {
   require slot < capacity, slot < count
   claim is_held(capacity, count, result) and folded(capacity, result) == slot
+  claim if slot == 0 { result == 0 }
   claim every later in result + 1..count { slot_for(capacity, later) != some(slot) } by {
     if is_held(capacity, later + 1, later) { slots_differ(capacity, later + 1, result, later) }
   }

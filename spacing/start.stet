@@ -1,0 +1,39 @@
+// Spacing that's densest at the start of the stream. It's even spacing, applied to the marks of a
+// logarithmic scale, so gaps grow in proportion to the position.
+import ../numbers { Capacity, Count, Position, Slot }
+import ./even
+import ./scale { Scale }
+
+// The slot that an arriving position is written to, if it's kept.
+pub fn slot_for(capacity: Capacity, position: Position) -> Slot? {
+  claim if result is some(slot) { slot < capacity }
+  claim if position < capacity { result == some(position) }
+
+  marks = Scale.for_capacity(capacity)
+  if marks.has_mark(position) { even.slot_for(capacity, marks.rank(position)) } else { none }
+}
+
+// The position that's in a slot after `count` items.
+pub fn position_in(capacity: Capacity, count: Count, slot: Slot) -> Position {
+  require slot < capacity, slot < count
+  claim result < count and slot_for(capacity, result) == some(slot)
+  claim if slot == 0 { result == 0 }
+  claim every later in result + 1..count { slot_for(capacity, later) != some(slot) }
+
+  marks = Scale.for_capacity(capacity)
+  rank = even.position_in(capacity, marks.rank(count - 1) + 1, slot)
+  spec width = marks.marks_per_doubling()
+  proof scale.ranks_keep_order(width, rank, count - 1)
+  proof scale.mark_has_its_rank(width, rank)
+  prove every later in scale.mark_of(width, rank) + 1..count {
+    if scale.is_mark(width, later) {
+      rank < scale.rank_of(width, later) <= scale.rank_of(width, count - 1)
+    }
+  } by {
+    scale.rank_has_its_mark(width, later)
+    scale.ranks_keep_order(width, scale.rank_of(width, later), count - 1)
+    scale.ranks_keep_order(width, scale.rank_of(width, later), scale.mark_of(width, rank))
+  }
+
+  marks.mark(rank)
+}
