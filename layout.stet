@@ -1,12 +1,13 @@
 // Which position goes in which slot, for a buffer whose items are stored elsewhere.
 import ./numbers { Capacity, Count, Position, Slot }
 import ./spacing/even
+import ./spacing/recent
 import ./spacing/start
 
 part proofs/layout
 
-// Whether the kept items are spread evenly, or are densest at the start of the stream.
-pub type Spacing = even | start
+// Whether the kept items are spread evenly, or are densest in the recent past or at the start.
+pub type Spacing = even | recent | start
 
 // It has no state, so its answers depend on nothing but a count or a position.
 pub data Layout { spacing: Spacing, capacity: Capacity }
@@ -18,9 +19,11 @@ pub data Place { position: Position, slot: Slot }
 pub fn Layout.slot_for(self, position: Position) -> Slot? {
   claim if result is some(slot) { slot < @capacity }
   claim if position < @capacity { result == some(position) }
+  claim if @spacing == :recent { result is not none }
 
   match @spacing {
     :even => even.slot_for(@capacity, position)
+    :recent => recent.slot_for(@capacity, position)
     :start => start.slot_for(@capacity, position)
   }
 }
@@ -37,6 +40,7 @@ pub fn Layout.position_in(self, slot: Int, count: Count) -> Position? {
   if not (0 <= slot < min(@capacity, count)) { return none }
   match @spacing {
     :even => even.position_in(@capacity, count, slot)
+    :recent => recent.position_in(@capacity, count, slot)
     :start => start.position_in(@capacity, count, slot)
   }
 }

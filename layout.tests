@@ -87,3 +87,18 @@ test "under start spacing, gaps never shrink, and grow in proportion to the posi
     }
   }
 }
+
+test "under recent spacing, the newest item is kept, and gaps grow in proportion to age" {
+  layout = Layout { spacing: :recent, capacity: each(64, 65, 100, 127, 256, 300) }
+  for count in telling_counts(layout.capacity) {
+    places = layout.places(count)
+    expect places.last()?.position == count - 1
+
+    var previous = -1
+    for place in places {
+      age = count - 1 - place.position
+      expect F64(place.position - previous) <= gap_limit(layout.capacity, count, age)
+      previous = place.position
+    }
+  }
+}

@@ -11,6 +11,10 @@ expect history_of(:even, 5, 0).readings() == []
 expect positions(history_of(:even, 5, 3).readings()) == [0, 1, 2]
 expect positions(history_of(:even, 5, 17).readings()) == [0, 4, 8, 12, 16]
 expect positions(history_of(:start, 8, 1000).readings()) == [0, 4, 8, 16, 32, 64, 128, 512]
+
+expect positions(history_of(:recent, 8, 1000).readings())
+  == [512, 896, 960, 976, 984, 992, 996, 999]
+
 expect history_of(:even, 3, 5).slots == ["item 0", "item 4", "item 2"]
 
 test "every reading has its exact position, and no item moves" {

@@ -4,13 +4,26 @@ import ../numbers { Capacity, Count, Position, Slot }
 import ./even
 import ./scale { Scale }
 
+part proofs/start
+
 // The slot that an arriving position is written to, if it's kept.
 pub fn slot_for(capacity: Capacity, position: Position) -> Slot? {
+  claim (result is not none) == is_held(capacity, position + 1, position)
   claim if result is some(slot) { slot < capacity }
   claim if position < capacity { result == some(position) }
 
   marks = Scale.for_capacity(capacity)
   if marks.has_mark(position) { even.slot_for(capacity, marks.rank(position)) } else { none }
+}
+
+// Whether the position is in the buffer after `count` items.
+pub fn holds(capacity: Capacity, count: Count, position: Position) -> Bool {
+  claim result == is_held(capacity, count, position)
+
+  marks = Scale.for_capacity(capacity)
+  position < count
+    and marks.has_mark(position)
+    and even.holds(capacity, marks.rank(count - 1) + 1, marks.rank(position))
 }
 
 // The position that's in a slot after `count` items.
@@ -36,4 +49,11 @@ pub fn position_in(capacity: Capacity, count: Count, slot: Slot) -> Position {
   }
 
   marks.mark(rank)
+}
+
+pub spec fn is_held(capacity: Capacity, count: Int, position: Int) -> Bool {
+  width = Scale.for_capacity(capacity).marks_per_doubling()
+  0 <= position < count
+    and scale.is_mark(width, position)
+    and even.is_held(capacity, scale.rank_of(width, count - 1) + 1, scale.rank_of(width, position))
 }
