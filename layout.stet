@@ -75,6 +75,36 @@ pub fn Layout.places(self, count: Count) -> List<Place> {
   places
 }
 
+// The `how_many` places nearest to a position, or all of them if there are fewer. The nearest
+// comes first, and of two that are equally near, the older. The position may be outside the stream.
+pub fn Layout.nearest(self, position: Int, count: Count, how_many: Count = 1) -> List<Place> {
+  claim result.size == min(how_many, min(@capacity, count))
+  claim every place in result { @position_in(place.slot, count) == some(place.position) }
+  claim every i in 0..result.size {
+    every j in 0..i { is_nearer(result[j].position, result[i].position, position) }
+  }
+
+  // A kept item that's left out is no nearer than any that's returned.
+  claim every other in @places(count) {
+    result.has(other)
+      or every place in result { is_nearer(place.position, other.position, position) }
+  }
+
+  // Every negative position ranks the places as 0 does, and its distances could overflow.
+  target = max(position, 0)
+  var places = @places(count)
+  places.sort_by_int(place => (place.position - target).abs())
+  places.truncate(how_many)
+  places
+}
+
+// Whether `a` is nearer to the target than `b` is, or is as near and older.
+pub spec fn is_nearer(a: Int, b: Int, target: Int) -> Bool {
+  to_a = max(a - target, target - a)
+  to_b = max(b - target, target - b)
+  to_a < to_b or (to_a == to_b and a < b)
+}
+
 // Whether, of the first `count` items, the one at this position was the last to go in the slot.
 pub spec fn Layout.is_last_write(self, position: Position, slot: Int, count: Count) -> Bool {
   position < count

@@ -1,6 +1,7 @@
 // Laws about a whole stream. Each is a function that makes the calls that a user would. This file
 // is only here for its proofs, and the package's users can't import it.
-import ./thinned { Capacity, History, Reading, Spacing }
+import ./layout { is_nearer }
+import ./thinned { Capacity, Count, History, Reading, Spacing }
 
 // Whatever the stream, each reading is the very item that arrived at its position.
 pub fn readings_of(spacing: Spacing, capacity: Capacity, stream: [Text]) -> List<Reading<Text>> {
@@ -21,6 +22,35 @@ pub fn readings_of(spacing: Spacing, capacity: Capacity, stream: [Text]) -> List
   }
 
   history_of(spacing, capacity, stream).readings()
+}
+
+// The nearest readings are exact too, and come nearest first.
+pub fn nearest_of(
+  spacing: Spacing,
+  capacity: Capacity,
+  stream: [Text],
+  target: Int,
+  how_many: Count,
+) -> List<Reading<Text>> {
+  claim succeeds and result.size == min(how_many, min(capacity, stream.size))
+  claim succeeds and every reading in result {
+    reading.position < stream.size and reading.item == stream[reading.position]
+  }
+
+  claim succeeds and every i in 1..result.size {
+    is_nearer(result[i - 1].position, result[i].position, target)
+  }
+
+  history_of(spacing, capacity, stream).nearest(target, how_many)
+}
+
+// Of all the readings, none that `nearest` leaves out is nearer than one that it returns.
+pub proof fn nearest_skips_none(history: History<Text>, target: Int, how_many: Count) {
+  spec found = history.nearest(target, how_many)
+  claim every other in history.readings() {
+    (any reading in found { reading.position == other.position })
+      or every reading in found { is_nearer(reading.position, other.position, target) }
+  }
 }
 
 fn history_of(spacing: Spacing, capacity: Capacity, stream: [Text]) -> History<Text> {

@@ -71,6 +71,16 @@ pub fn History.readings<T: Owned + Copy>(self) -> List<Reading<T>> {
   @readings_at(@layout.places(@count))
 }
 
+// Copies of the `how_many` kept items nearest to a position, or of all of them if there are fewer.
+// The nearest comes first, and of two that are equally near, the older.
+pub fn History.nearest<T: Owned + Copy>(
+  self,
+  position: Int,
+  how_many: Count = 1,
+) -> List<Reading<T>> {
+  @readings_at(@layout.nearest(position, @count, how_many))
+}
+
 fn History.readings_at<T: Owned + Copy>(self, places: [Place]) -> List<Reading<T>> {
   places.map(place => Reading { position: place.position, item: @slots[place.slot] })
 }

@@ -48,3 +48,36 @@ test "a count that can't grow is refused, and nothing changes" {
   expect history.push("one too many") fails TooLong {}
   expect history == before
 }
+
+test "the nearest readings come first, and the older one wins a tie" {
+  history = history_of(:even, 5, 17)
+  expect history.nearest(8) == [Reading { position: 8, item: "item 8" }]
+  expect positions(history.nearest(7, 3)) == [8, 4, 12]
+  expect positions(history.nearest(6, 2)) == [4, 8]
+  expect positions(history.nearest(6, 99)) == [4, 8, 0, 12, 16]
+  expect history.nearest(6, 0) == []
+  expect history_of(:even, 5, 0).nearest(6) == []
+}
+
+test "a position outside the stream finds the readings at that end" {
+  history = history_of(:even, 5, 17)
+  expect positions(history.nearest(each(-1, Int.min_value()), 2)) == [0, 4]
+  expect positions(history.nearest(each(17, Int.max_value()), 2)) == [16, 12]
+}
+
+test "nearest matches a walk outward from the position" {
+  history = history_of(each(Spacing.all), each(1, 6, 17), each(4, 40, 150))
+  kept = positions(history.readings())
+  for target in -3..160 {
+    var expected = List<Int>()
+    for distance in 0..200 {
+      for position in [target - distance, target + distance] {
+        if kept.has(position) { expected.push_unique(position) }
+      }
+    }
+
+    found = history.nearest(target, 5)
+    expect positions(found) == expected.first_items(5)
+    expect found.all(reading => reading.item == "item {reading.position}")
+  }
+}
