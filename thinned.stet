@@ -3,16 +3,16 @@
 
 pub module
 
-import ./layout
+import ./layout as layouts
 import ./numbers
 
 pub type Capacity = numbers.Capacity
 pub type Count = numbers.Count
 pub type Position = numbers.Position
 pub type Slot = numbers.Slot
-pub type Spacing = layout.Spacing
-pub type Layout = layout.Layout
-pub type Place = layout.Place
+pub type Spacing = layouts.Spacing
+pub type Layout = layouts.Layout
+pub type Place = layouts.Place
 
 // A kept item, and how many items came before it in the stream.
 pub data Reading<T: Owned> { position: Position, item: T }
@@ -32,6 +32,15 @@ TooLong is Shown {
   fn text(self) -> Text { "the stream has more items than can be counted" }
 }
 
+// The slots that were given to `restore` aren't as many as its count would have filled.
+pub data WrongSlotCount { expected: Int, found: Int }
+
+WrongSlotCount is Shown {
+  fn text(self) -> Text {
+    "expected {@expected.with_noun("filled slot")}, but found {@found}"
+  }
+}
+
 // Makes an empty history, and sets aside the memory for all of its slots.
 pub fn History.new(spacing: Spacing, capacity: Capacity) -> History<T> {
   claim result.layout == Layout { spacing, capacity } and result.count == 0
@@ -39,6 +48,21 @@ pub fn History.new(spacing: Spacing, capacity: Capacity) -> History<T> {
   var slots = List<T>()
   slots.reserve(capacity)
   History { layout: Layout { spacing, capacity }, count: 0, slots }
+}
+
+// Rebuilds a history from its three fields, as after a restart. The layout has to be the one that
+// the slots were written with, since nothing in them shows which that was.
+pub fn History.restore(layout: Layout, count: Count, take slots: List<T>) -> History<T>
+    fails WrongSlotCount {
+  claim fails == (old slots.size != min(layout.capacity, count))
+  claim if succeeds {
+    result.layout == layout and result.count == count and identical(result.slots, old slots)
+  }
+
+  expected = min(layout.capacity, count)
+  if slots.size != expected { fail WrongSlotCount { expected, found: slots.size } }
+  slots.reserve(layout.capacity - slots.size)
+  History { layout, count, slots }
 }
 
 // Adds the stream's next item, which is either written to one slot or dropped.

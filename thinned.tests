@@ -41,8 +41,8 @@ test "the positions don't depend on the items" (spacing: Spacing, items: List<u8
 }
 
 test "a count that can't grow is refused, and nothing changes" {
-  var history = history_of(:even, 2, 2)
-  history.count = Int.max_value() - 1
+  layout = Layout { spacing: each(Spacing.all), capacity: 2 }
+  var history = History<Text>.restore(layout, Int.max_value() - 1, ["a", "b"])
   history.push("last")
   before = copy history
   expect history.push("one too many") fails TooLong {}
@@ -80,4 +80,37 @@ test "nearest matches a walk outward from the position" {
     expect positions(found) == expected.first_items(5)
     expect found.all(reading => reading.item == "item {reading.position}")
   }
+}
+
+test "a restored history carries on as if it had never stopped" {
+  spacing = each(Spacing.all)
+  saved = history_of(spacing, 10, each(0, 4, 10, 11, 333))
+  var restored = History<Text>.restore(saved.layout, saved.count, saved.slots)
+  for position in saved.count..500 { restored.push("item {position}") }
+  expect restored == history_of(spacing, 10, 500)
+}
+
+test "restore refuses slots that don't fit the count" {
+  layout = Layout { spacing: :even, capacity: 3 }
+  expect History<Int>.restore(layout, 2, [7]) fails WrongSlotCount { expected: 2, found: 1 }
+  expect History<Int>.restore(layout, 0, [7]) fails WrongSlotCount { expected: 0, found: 1 }
+  expect History<Int>.restore(layout, 9, [7, 7, 7, 7]) fails WrongSlotCount {
+    expected: 3,
+    found: 4,
+  }
+}
+
+expect "{WrongSlotCount { expected: 2, found: 1 }}" == "expected 2 filled slots, but found 1"
+
+// Users save slots, so a change to these orders would give their old items the wrong positions.
+test "the order of the slots stays the same from one version to the next" {
+  expect slot_positions(:even) == [0, 512, 1024, 1536, 2048, 2560, 3072, 3584, 4096, 4608]
+  expect slot_positions(:recent) == [4999, 4608, 4992, 4976, 4096, 4960, 4928, 3072, 4984, 4864]
+  expect slot_positions(:start) == [0, 512, 128, 16, 4096, 32, 64, 1024, 8, 256]
+}
+
+fn slot_positions(spacing: Spacing) -> List<Int> {
+  var history = History<Int>.new(spacing, 10)
+  for position in 0..5000 { history.push(position) }
+  history.slots
 }
