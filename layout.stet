@@ -69,6 +69,11 @@ pub fn Layout.places(self, count: Count) -> List<Place> {
     places.push(Place { position, slot })
   }
 
+  // No two slots have the same position, so the sort leaves no ties.
+  prove every slot, place in places {
+    place.slot == slot and @slot_for(place.position) == some(slot)
+  }
+
   places.sort_by_int(place => place.position)
   prove lists_all_in_order(self, count, places)
   proof even_gaps(self, count, places)

@@ -5,6 +5,7 @@ import ./thinned { Capacity, Count, History, Reading, Spacing }
 
 // Whatever the stream, each reading is the very item that arrived at its position.
 pub fn readings_of(spacing: Spacing, capacity: Capacity, stream: [Text]) -> List<Reading<Text>> {
+  claim terminates
   claim succeeds and result.size == min(capacity, stream.size)
   claim succeeds and every reading in result {
     reading.position < stream.size and reading.item == stream[reading.position]
@@ -32,6 +33,7 @@ pub fn nearest_of(
   target: Int,
   how_many: Count,
 ) -> List<Reading<Text>> {
+  claim terminates
   claim succeeds and result.size == min(how_many, min(capacity, stream.size))
   claim succeeds and every reading in result {
     reading.position < stream.size and reading.item == stream[reading.position]

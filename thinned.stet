@@ -3,6 +3,8 @@
 
 pub module
 
+must not panic
+
 import ./layout as layouts
 import ./numbers
 
@@ -106,5 +108,7 @@ pub fn History.nearest<T: Owned + Copy>(
 }
 
 fn History.readings_at<T: Owned + Copy>(self, places: [Place]) -> List<Reading<T>> {
+  proved require every place in places { place.slot < @slots.size }
+
   places.map(place => Reading { position: place.position, item: @slots[place.slot] })
 }

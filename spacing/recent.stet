@@ -31,7 +31,6 @@ pub fn position_in(capacity: Capacity, count: Count, slot: Slot) -> Position {
   claim every later in result + 1..count { slot_for(capacity, later) != slot }
 
   lane = start.position_in(capacity, count, slot)
-  proof start.position_in_is_held(capacity, count, slot)
   prove every later in lane..count {
     (slot_for(capacity, later) == slot) == (lane_of(capacity, later) == lane)
       and (not ends_with(later, lane) or low_bits(later, lane.bit_width()) == lane)

@@ -29,7 +29,7 @@ pub fn holds(capacity: Capacity, count: Count, position: Position) -> Bool {
 // The position that's in a slot after `count` items.
 pub fn position_in(capacity: Capacity, count: Count, slot: Slot) -> Position {
   require slot < capacity, slot < count
-  claim result < count and slot_for(capacity, result) == some(slot)
+  claim is_held(capacity, count, result) and slot_for(capacity, result) == some(slot)
   claim if slot == 0 { result == 0 }
   claim every later in result + 1..count { slot_for(capacity, later) != some(slot) }
 

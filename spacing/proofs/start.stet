@@ -18,15 +18,6 @@ pub proof fn was_held(capacity: Capacity, count: Int, earlier: Int, position: In
   rank_grows(width, earlier - 1, count - 1)
 }
 
-pub proof fn position_in_is_held(capacity: Capacity, count: Count, slot: Slot) {
-  require slot < capacity, slot < count
-  claim is_held(capacity, count, position_in(capacity, count, slot))
-
-  marks = Scale.for_capacity(capacity)
-  rank = even.position_in(capacity, marks.rank(count - 1) + 1, slot)
-  scale.mark_has_its_rank(marks.marks_per_doubling(), rank)
-}
-
 // Two positions that are held at the same time are in different slots.
 pub proof fn slots_differ(capacity: Capacity, count: Int, a: Position, b: Position) {
   require is_held(capacity, count, a), is_held(capacity, count, b), a != b
