@@ -1,0 +1,15 @@
+import system { FakeLog, FakeStdout }
+
+test "each spacing is close to the time that it favors" {
+  var stdout = FakeStdout.new()
+  code = with Console = edit stdout, Log = FakeLog.new() { main() }
+  expect code == 0
+
+  output = stdout.out.utf8_lossy()
+  lines = output.lines()
+  expect lines.size == 15
+  expect [lines[0], lines[5], lines[10]] == ["even spacing", "recent spacing", "start spacing"]
+  expect lines[3] == "  nearest to day 16 at 01:40: 10.0 °C on day 16 at 02:40"
+  expect lines[9] == "  nearest to day 30 at 22:20: 12.4 °C on day 30 at 22:20"
+  expect lines[12] == "  nearest to day 1 at 01:40: 6.4 °C on day 1 at 01:40"
+}
