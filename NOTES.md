@@ -16,3 +16,11 @@
 4. The buffer never outgrows its capacity, and drops nothing until it's full.
 5. Under even spacing, no gap is more than 2 × count / capacity once the buffer is full.
 6. When I ask for the items nearest to a position, no nearer one is left out.
+
+## Other rules
+- Under even and start spacing, the latest items are thinned first, so a gap is never narrower than
+  an earlier one. The gap after the last kept item is the exception, as it's still growing.
+- Under recent spacing, the first item is overwritten like any other.
+- `nearest` takes any Int as its position, even one before the start or past the end of the stream.
+- `Layout.position_in` returns none for a slot that's still empty or doesn't exist.
+- Which position is in which slot is a storage format, since users save slots. It mustn't change.

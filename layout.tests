@@ -63,6 +63,7 @@ test "under even spacing, no gap reaches twice the count over the capacity" {
   for count in telling_counts(layout.capacity) {
     places = layout.places(count)
     expect places[0].position == 0
+    expect gaps(places, count)[..places.size - 1].is_sorted()
     expect gaps(places, count).all(gap => i128(gap) * layout.capacity < 2 * i128(count))
   }
 }

@@ -25,6 +25,31 @@ pub fn readings_of(spacing: Spacing, capacity: Capacity, stream: [Text]) -> List
   history_of(spacing, capacity, stream).readings()
 }
 
+// Recent spacing keeps the newest item, and the others keep the first.
+pub proof fn favored_item_is_kept(history: History<Text>) {
+  require history.count > 0
+
+  spec favored = if history.layout.spacing == :recent { history.count - 1 } else { 0 }
+  claim any reading in history.readings() { reading.position == favored }
+
+  position = if history.layout.spacing == :recent { history.count - 1 } else { 0 }
+  if history.layout.slot_for(position) is some(slot) {
+    prove history.layout.position_in(slot, history.count) == some(position)
+    places = history.layout.places(history.count)
+    prove any place in places { place.slot == slot }
+    if places.find_where(place => place.slot == slot) is some(i) {
+      prove history.readings()[i].position == position
+    }
+  }
+}
+
+// The positions don't depend on what the items are.
+pub proof fn same_count_same_positions(a: History<Text>, b: History<Text>) {
+  require a.layout == b.layout, a.count == b.count
+  claim a.readings().map(reading => reading.position)
+    == b.readings().map(reading => reading.position)
+}
+
 // The nearest readings are exact too, and come nearest first.
 pub fn nearest_of(
   spacing: Spacing,
