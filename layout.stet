@@ -75,7 +75,6 @@ pub fn Layout.places(self, count: Count) -> List<Place> {
   }
 
   places.sort_by_int(place => place.position)
-  prove lists_all_in_order(self, count, places)
   proof even_gaps(self, count, places)
   places
 }

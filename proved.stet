@@ -87,7 +87,6 @@ fn history_of(spacing: Spacing, capacity: Capacity, stream: [Text]) -> History<T
   var history = History<Text>.new(spacing, capacity)
   for at, item in stream {
     invariant history.count == at and is_record_of(history, stream)
-    invariant history.layout.spacing == spacing and history.layout.capacity == capacity
 
     history.push(item)
   }

@@ -30,8 +30,9 @@ proof fn even_gap(layout: Layout, count: Count, places: [Place], i: Int) {
   even.stride_is_held(layout.capacity, count, places[i].position)
   next = even.next_on_stride(layout.capacity, count, places[i].position)
   if next < count { even_place(layout, count, places, next) }
+
+  // So the gap is at most the stride, whose own claim gives the bound.
   prove gap_after(places, i, count) <= even.stride(layout.capacity, count)
-  mul_monotonic(gap_after(places, i, count), even.stride(layout.capacity, count), layout.capacity)
 }
 
 proof fn even_gaps(layout: Layout, count: Count, places: [Place]) {
@@ -43,7 +44,6 @@ proof fn even_gaps(layout: Layout, count: Count, places: [Place]) {
   }
 
   if layout.spacing == :even and count >= layout.capacity {
-    even_place(layout, count, places, 0)
     prove every i in 0..places.size {
       gap_after(places, i, count) * layout.capacity < 2 * count
     } by {

@@ -23,7 +23,6 @@ pub fn slot_for(capacity: Capacity, position: Position) -> Slot? {
   claim if result is some(slot) { slot < capacity and slot == folded(capacity, position) }
   claim if position < capacity { result == some(position) }
 
-  proof if position < capacity { first_are_kept(capacity, position) }
   if holds(capacity, position + 1, position) { slot_of(capacity, position) } else { none }
 }
 
@@ -57,6 +56,8 @@ pub fn position_in(capacity: Capacity, count: Count, slot: Slot) -> Position {
   var position: Position = slot
   loop {
     invariant 0 < position < count and is_held(capacity, position + 1, position)
+
+    // Each successor is written to the same slot.
     invariant folded(capacity, position) == slot
     decreases count - position
 

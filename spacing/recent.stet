@@ -18,7 +18,6 @@ pub fn slot_for(capacity: Capacity, position: Position) -> Slot {
   claim start.slot_for(capacity, lane_of(capacity, position)) == some(result)
 
   lane = lane_of(capacity, position)
-  proof start.was_held(capacity, position + 1, lane + 1, lane)
   prove if position < capacity { start.slot_for(capacity, position) == some(position) }
   start.slot_for(capacity, lane) else panic("a lane is a position that start spacing kept")
 }
@@ -54,7 +53,6 @@ pub fn position_in(capacity: Capacity, count: Count, slot: Slot) -> Position {
     }
 
     if lane_of(capacity, candidate) == lane { return candidate }
-    proof candidate_is_beyond_longer_lane(lane, width, end)
     if start.holds(capacity, candidate + 1, lane + (1 << width)) {
       prove every later in lane..candidate {
         if lane_of(capacity, later) == lane { low_bits(later, width + 1) == lane }
@@ -87,7 +85,6 @@ fn lane_of(capacity: Capacity, position: Position) -> Position {
 
     longer = lane + lowest_bit(position - lane)
     if not start.holds(capacity, count, longer) { return lane }
-    proof next_bit_extends(position, lane)
     lane = longer
   }
 }

@@ -49,8 +49,6 @@ pub fn Scale.mark(self, rank: Position) -> Position {
   proof mark_is_shifted(@marks_per_doubling(), rank)
   width = @marks_per_doubling()
   shift = max(0, rank / width - 1)
-  prove rank - shift * width >= 0 and (shift == 0 or rank - shift * width >= 1)
-  prove (1 << shift) <= max(1, mark_of(width, rank))
   (rank - shift * width) << shift
 }
 

@@ -24,9 +24,7 @@ proof fn folded_doubles(capacity: Int, position: Int) {
   period = 2 * capacity - 1
   quotient = position / period
   remainder = position % period
-  if 2 * remainder < period {
-    division_is_unique(2 * position, period, 2 * quotient, 2 * remainder)
-  } else {
+  if 2 * remainder >= period {
     division_is_unique(2 * position, period, 2 * quotient + 1, 2 * remainder - period)
   }
 }
@@ -117,7 +115,6 @@ pub proof fn held_is_in_its_slot(capacity: Capacity, count: Count, position: Pos
   spec slot = folded(capacity, position)
   claim 0 <= slot < min(capacity, count) and position_in(capacity, count, slot) == position
 
-  folded_doubles(capacity, position)
   found = position_in(capacity, count, folded(capacity, position))
   if found != position { slots_differ(capacity, count, found, position) }
 }

@@ -1,17 +1,5 @@
 part of recent
 
-proof fn next_bit_extends(position: Position, lane: Position) {
-  require lane < position, ends_with(position, lane)
-  claim ends_with(position, lane + lowest_bit(position - lane))
-
-  next_bit_is_higher(position - lane)
-}
-
-proof fn next_bit_is_higher(n: Position) {
-  require n > 0
-  claim n == lowest_bit(n) or lowest_bit(n - lowest_bit(n)) / 2 >= lowest_bit(n) by bits
-}
-
 proof fn ending_is_low_bits(position: Position, lane: Position) {
   claim if ends_with(position, lane) { low_bits(position, lane.bit_width()) == lane } by bits
 }
@@ -20,14 +8,6 @@ proof fn candidate_is_latest(lane: Position, width: Int, end: Count, later: Posi
   require 0 <= width <= 63, lane < end, low_bits(lane, width) == lane
   require end - 1 - low_bits(end - 1 - lane, width) < later < end
   claim low_bits(later, width) != lane by bits
-}
-
-proof fn candidate_is_beyond_longer_lane(lane: Position, width: Int, end: Count) {
-  require 0 <= width <= 63, lane < end, low_bits(lane, width) == lane
-
-  spec candidate = end - 1 - low_bits(end - 1 - lane, width)
-  claim candidate == lane or (width < 63 and candidate >= lane + (1 << width)) by bits
-  claim width == 63 or low_bits(lane, width + 1) == lane by bits
 }
 
 proof fn next_bit_is_set_or_clear(position: Position, lane: Position, width: Int) {

@@ -35,11 +35,9 @@ proof fn mark_is_shifted(width: Int, rank: Int) {
 
   decreases rank
 
-  quotient_bound(rank, width, 2)
   if rank >= 2 * width {
     mark_is_shifted(width, rank - width)
     division_is_unique(rank - width, width, rank / width - 1, rank % width)
-    shift_of_sum(rank / width - 2, 1)
   }
 }
 

@@ -3,9 +3,6 @@ part of start
 proof fn rank_grows(width: Int, a: Int, b: Int) {
   require width >= 1, 0 <= a <= b
   claim scale.rank_of(width, a) <= scale.rank_of(width, b)
-
-  scale.ranks_keep_order(width, scale.rank_of(width, a), a)
-  scale.ranks_keep_order(width, scale.rank_of(width, a), b)
 }
 
 // A position that's held has been held ever since it arrived.
@@ -24,9 +21,7 @@ pub proof fn slots_differ(capacity: Capacity, count: Int, a: Position, b: Positi
   claim slot_for(capacity, a) != slot_for(capacity, b)
 
   width = Scale.for_capacity(capacity).marks_per_doubling()
-  was_held(capacity, count, a + 1, a)
   scale.rank_has_its_mark(width, a)
-  scale.rank_has_its_mark(width, b)
   ranks = scale.rank_of(width, count - 1) + 1
   even.slots_differ(capacity, ranks, scale.rank_of(width, a), scale.rank_of(width, b))
 }
