@@ -76,7 +76,8 @@ files in spacing/ explain the arithmetic.
 ## What's proved
 For every spacing, capacity and count:
 - Each reading is the very item that was pushed at its position. `readings` returns one for each
-  filled slot, oldest first.
+  filled slot, oldest first. That holds however often the history is saved, restored and pushed to
+  again, provided that the three fields come back as they were saved.
 - The positions depend only on the spacing, the capacity and the count.
 - A push writes at most one slot and leaves the others as they were, so no item moves.
 - The buffer drops nothing until it's full, and never outgrows its capacity.

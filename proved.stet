@@ -3,8 +3,14 @@
 import ./layout { is_nearer }
 import ./thinned { Capacity, Count, History, Reading, Spacing }
 
-// Whatever the stream, each reading is the very item that arrived at its position.
-pub fn readings_of(spacing: Spacing, capacity: Capacity, stream: [Text]) -> List<Reading<Text>> {
+// Whatever the stream, and however often the history is saved and restored along the way, each
+// reading is the very item that arrived at its position.
+pub fn readings_of(
+  spacing: Spacing,
+  capacity: Capacity,
+  stream: [Text],
+  restarts: [Count],
+) -> List<Reading<Text>> {
   claim terminates
   claim succeeds and result.size == min(capacity, stream.size)
   claim succeeds and every reading in result {
@@ -22,7 +28,7 @@ pub fn readings_of(spacing: Spacing, capacity: Capacity, stream: [Text]) -> List
       }
   }
 
-  history_of(spacing, capacity, stream).readings()
+  history_of(spacing, capacity, stream, restarts).readings()
 }
 
 // Recent spacing keeps the newest item, and the others keep the first.
@@ -55,6 +61,7 @@ pub fn nearest_of(
   spacing: Spacing,
   capacity: Capacity,
   stream: [Text],
+  restarts: [Count],
   target: Int,
   how_many: Count,
 ) -> List<Reading<Text>> {
@@ -68,7 +75,7 @@ pub fn nearest_of(
     is_nearer(result[i - 1].position, result[i].position, target)
   }
 
-  history_of(spacing, capacity, stream).nearest(target, how_many)
+  history_of(spacing, capacity, stream, restarts).nearest(target, how_many)
 }
 
 // Of all the readings, none that `nearest` leaves out is nearer than one that it returns.
@@ -80,7 +87,20 @@ pub proof fn nearest_skips_none(history: History<Text>, target: Int, how_many: C
   }
 }
 
-fn history_of(spacing: Spacing, capacity: Capacity, stream: [Text]) -> History<Text> {
+// A history's own fields are always accepted, and give back the same history.
+pub fn saved_and_restored(history: History<Text>) -> History<Text> {
+  claim succeeds and identical(result, history)
+
+  History<Text>.restore(history.layout, history.count, copy history.slots)
+}
+
+// Pushes the whole stream, and restarts at each count that's among the `restarts`.
+fn history_of(
+  spacing: Spacing,
+  capacity: Capacity,
+  stream: [Text],
+  restarts: [Count],
+) -> History<Text> {
   claim succeeds and result.count == stream.size and is_record_of(result, stream)
   claim succeeds and result.layout.spacing == spacing and result.layout.capacity == capacity
 
@@ -88,10 +108,11 @@ fn history_of(spacing: Spacing, capacity: Capacity, stream: [Text]) -> History<T
   for at, item in stream {
     invariant history.count == at and is_record_of(history, stream)
 
+    if restarts.has(at) { history = saved_and_restored(history) }
     history.push(item)
   }
 
-  history
+  if restarts.has(stream.size) { saved_and_restored(history) } else { history }
 }
 
 // Each slot has the last item of the stream so far that was written to it.

@@ -90,6 +90,43 @@ test "a restored history carries on as if it had never stopped" {
   expect restored == history_of(spacing, 10, 500)
 }
 
+type Step = push(u8) | restart
+type Steps = List<Step> where it.size <= 20
+type SmallCapacity = Int where 1 <= it <= 300
+
+test "restarts at any points change nothing" (
+  spacing: Spacing,
+  capacity: SmallCapacity,
+  steps: Steps,
+) {
+  var history = History<Text>.new(spacing, capacity), count = 0
+  for step in steps {
+    match step {
+      :push(how_many) => for _ in 0..Int(how_many) {
+        history.push("item {count}")
+        count += 1
+      }
+      :restart => history = History<Text>.restore(history.layout, history.count, history.slots)
+    }
+
+    expect history.readings().all(reading => reading.item == "item {reading.position}")
+  }
+
+  expect history == history_of(spacing, capacity, count)
+}
+
+// Each run crosses a power of two, since even and start spacing keep little else by then.
+test "a history that's restored after years of items carries on with exact positions" {
+  layout = Layout { spacing: each(Spacing.all), capacity: each(2, 10, 64, 256, 300) }
+  count = (1 << each(28, 40, 62)) - 500
+  slots = List.filled_by(layout.capacity, slot => "item {layout.position_in(slot, count) else -1}")
+  var history = History<Text>.restore(layout, count, slots)
+  for position in count..count + 1000 { history.push("item {position}") }
+
+  expect history.count == count + 1000 and history.readings().size == layout.capacity
+  expect history.readings().all(reading => reading.item == "item {reading.position}")
+}
+
 test "restore refuses slots that don't fit the count" {
   layout = Layout { spacing: :even, capacity: 3 }
   expect History<Int>.restore(layout, 2, [7]) fails WrongSlotCount { expected: 2, found: 1 }
