@@ -24,3 +24,4 @@
 - `nearest` takes any Int as its position, even one before the start or past the end of the stream.
 - `Layout.position_in` returns none for a slot that's still empty or doesn't exist.
 - Which position is in which slot is a storage format, since users save slots. It mustn't change.
+  slot_order.stet defines it.

@@ -79,6 +79,8 @@ For every spacing, capacity and count:
   filled slot, oldest first. That holds however often the history is saved, restored and pushed to
   again, provided that the three fields come back as they were saved.
 - The positions depend only on the spacing, the capacity and the count.
+- Each position goes in the slot that slot_order.stet defines. That file is the storage format, so
+  slots that were saved by one version can be read by the next for as long as it's left alone.
 - A push writes at most one slot and leaves the others as they were, so no item moves.
 - The buffer drops nothing until it's full, and never outgrows its capacity.
 - `:even` and `:start` keep the first item, and `:recent` keeps the newest.
@@ -94,4 +96,5 @@ The proofs about items are checked for histories of Text, and not for every type
 ## What's only tested
 - The limit on gaps under `:recent` and `:start`, for capacities from 64 to 300 and a selection of
   counts up to the largest.
-- That the order of the slots stays the same between versions, on a few examples.
+- That slot_order.stet itself still gives the first version's order, at 28 capacities up to 2^48
+  and 40 counts up to the largest.

@@ -1,5 +1,6 @@
 // Which position goes in which slot, for a buffer whose items are stored elsewhere.
 import ./numbers { Capacity, Count, Position, Slot }
+import ./slot_order
 import ./spacing/even
 import ./spacing/recent
 import ./spacing/start
@@ -21,6 +22,14 @@ pub fn Layout.slot_for(self, position: Position) -> Slot? {
   claim if position < @capacity { result == some(position) }
   claim if @spacing == :recent { result is not none }
 
+  // The slot is the one that the storage format gives.
+  claim if @spacing == :even { result == slot_order.even_slot(@capacity, position) }
+  claim if @spacing == :start { result == slot_order.start_slot(@capacity, position) }
+  claim if @spacing == :recent { result == slot_order.recent_slot(@capacity, position) }
+
+  proof even.follows_format(@capacity, position)
+  proof start.follows_format(@capacity, position)
+  proof recent.follows_format(@capacity, position)
   match @spacing {
     :even => even.slot_for(@capacity, position)
     :recent => recent.slot_for(@capacity, position)

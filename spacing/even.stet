@@ -14,6 +14,7 @@
 // A position and the one that overwrites it always add up to a multiple of 2 × capacity - 1, which
 // is 9 here. So a slot follows from the position's remainder, and needs no record of the past.
 import ../numbers { Capacity, Count, Position, Slot }
+import ../slot_order
 
 part proofs/even
 

@@ -6,6 +6,7 @@
 // rewritten often and long ones seldom, which spreads the kept items' ages much as start spacing
 // spreads positions. Lane 0 takes whatever fits no other, so the newest item is always kept.
 import ../numbers { Capacity, Count, Position, Slot }
+import ../slot_order
 import ./even { lowest_bit }
 import ./start
 

@@ -6,6 +6,7 @@
 //
 // A mark's rank is the number of marks before it.
 import ../numbers { Capacity, Position }
+import ../slot_order
 
 part proofs/scale
 

@@ -1,6 +1,7 @@
 // Spacing that's densest at the start of the stream. It's even spacing, applied to the marks of a
 // logarithmic scale, so gaps grow in proportion to the position.
 import ../numbers { Capacity, Count, Position, Slot }
+import ../slot_order
 import ./even
 import ./scale { Scale }
 

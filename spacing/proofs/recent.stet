@@ -44,3 +44,79 @@ proof fn same_slot_same_lane(capacity: Capacity, count: Count, lane: Position, p
   other = lane_of(capacity, position)
   if other != lane { start.slots_differ(capacity, position + 1, lane, other) }
 }
+
+proof fn low_bits_is_remainder(n: Position, width: Int) {
+  require 0 <= width <= 63
+  claim low_bits(n, width) == n % (1 << width) by bits
+}
+
+proof fn low_bits_nest(n: Position, short: Int, long: Int) {
+  require 0 <= short <= long <= 63
+  claim low_bits(low_bits(n, long), short) == low_bits(n, short) by bits
+}
+
+proof fn same_low_bits(a: Position, b: Position, width: Int) {
+  require 0 <= width <= 63, a <= b
+  claim (low_bits(a, width) == low_bits(b, width)) == (low_bits(b - a, width) == 0) by bits
+}
+
+// A lane's next extension is an ending of the position too, and there's none between the two.
+proof fn extension_is_ending(position: Position, lane: Position, width: Int) {
+  require 0 <= width <= 63, ends_with(position, lane), lane < position
+
+  spec longer = lane + lowest_bit(position - lane)
+  claim low_bits(position, longer.bit_width()) == longer by bits
+  claim if width < longer.bit_width() { low_bits(lane, width) == low_bits(position, width) }
+
+  rest = position - lane
+  if width < (lane + lowest_bit(rest)).bit_width() {
+    prove low_bits(rest, width) == 0 by bits
+    same_low_bits(lane, position, width)
+  }
+}
+
+// A position's lane takes in every ending of it that's held.
+proof fn lane_is_longest(capacity: Capacity, position: Position, width: Int) {
+  require 0 <= width <= 63, start.is_held(capacity, position + 1, low_bits(position, width))
+  claim low_bits(lane_of(capacity, position), width) == low_bits(position, width)
+
+  lane = lane_of(capacity, position)
+  ending = low_bits(position, width)
+  if low_bits(lane, width) != ending {
+    extension_is_ending(position, lane, width)
+    longer = lane + lowest_bit(position - lane)
+    low_bits_nest(position, longer.bit_width(), width)
+    start.ending_is_held(capacity, position + 1, ending, longer.bit_width())
+    low_bits_is_remainder(ending, longer.bit_width())
+  }
+}
+
+proof fn short_lane_is_whole(lane: Position, width: Int) {
+  require 0 <= width <= 63, lane.bit_width() <= width
+  claim low_bits(lane, width) == lane by bits
+}
+
+proof fn lane_follows_format(capacity: Capacity, position: Position, width: Int) {
+  require lane_of(capacity, position).bit_width() <= width <= 63
+  claim slot_order.longest_ending(capacity, position, width) == lane_of(capacity, position)
+  decreases width
+
+  lane = lane_of(capacity, position)
+  ending = low_bits(position, width)
+  low_bits_is_remainder(position, width)
+  start.held_follows_format(capacity, position + 1, ending)
+  ending_is_low_bits(position, lane)
+  if start.is_held(capacity, position + 1, ending) {
+    lane_is_longest(capacity, position, width)
+    short_lane_is_whole(lane, width)
+  } else {
+    lane_follows_format(capacity, position, width - 1)
+  }
+}
+
+pub proof fn follows_format(capacity: Capacity, position: Position) {
+  claim some(slot_for(capacity, position)) == slot_order.recent_slot(capacity, position)
+
+  lane_follows_format(capacity, position, 63)
+  start.follows_format(capacity, lane_of(capacity, position))
+}

@@ -67,3 +67,59 @@ pub proof fn rank_has_its_mark(width: Int, position: Int) {
 
   if position >= 2 * width { rank_has_its_mark(width, position / 2) }
 }
+
+pub proof fn width_follows_format(capacity: Capacity) {
+  claim Scale.for_capacity(capacity).marks_per_doubling() == slot_order.per_doubling(capacity)
+  decreases capacity
+
+  if capacity > 2 {
+    half = (capacity + 1) / 2
+    width_follows_format(half)
+    prove (capacity - 1).bit_width() == (half - 1).bit_width() + 1 by bits
+  }
+}
+
+pub proof fn marks_follow_format(width: Int, position: Int) {
+  require width >= 1, position >= 0
+  claim slot_order.odd_part(position) <= position
+  claim is_mark(width, position) == (slot_order.odd_part(position) < 2 * width)
+  claim rank_of(width, position) == slot_order.number_of(width, position)
+  decreases position
+
+  if position > 0 { marks_follow_format(width, position / 2) }
+}
+
+// Halving the marks that have even ranks gives the scale with half the width.
+pub proof fn scale_halves(width: Int, position: Int) {
+  require width >= 1, position >= 0
+
+  spec rank = rank_of(2 * width, position)
+  claim rank / 2 == rank_of(width, position / 2)
+  claim (is_mark(2 * width, position) and rank % 2 == 0)
+    == (position % 2 == 0 and is_mark(width, position / 2))
+
+  decreases position
+
+  if position >= 4 * width { scale_halves(width, position / 2) }
+}
+
+pub proof fn ending_halves(n: Position, bits: Int) {
+  require 1 <= bits <= 63
+  claim n % (1 << bits) == 2 * ((n / 2) % (1 << (bits - 1))) + n % 2 by bits
+}
+
+// A mark's last bits make a mark too. On the coarsest scale, they make 0 or the whole mark.
+pub proof fn ending_is_mark(width: Int, position: Position, bits: Int) {
+  require width >= 1, 0 <= bits <= 63, is_mark(width, position)
+
+  spec ending = position % (1 << bits)
+  claim 0 <= ending <= position and is_mark(width, ending)
+  claim if width == 1 { ending == 0 or ending == position }
+
+  decreases bits
+
+  if bits > 0 {
+    ending_halves(position, bits)
+    ending_is_mark(width, position / 2, bits - 1)
+  }
+}

@@ -25,3 +25,77 @@ pub proof fn slots_differ(capacity: Capacity, count: Int, a: Position, b: Positi
   ranks = scale.rank_of(width, count - 1) + 1
   even.slots_differ(capacity, ranks, scale.rank_of(width, a), scale.rank_of(width, b))
 }
+
+pub proof fn follows_format(capacity: Capacity, position: Position) {
+  claim slot_for(capacity, position) == slot_order.start_slot(capacity, position)
+
+  marks = Scale.for_capacity(capacity)
+  scale.width_follows_format(capacity)
+  scale.marks_follow_format(marks.marks_per_doubling(), position)
+  even.follows_format(capacity, marks.rank(position))
+}
+
+// A position that's held was kept when it arrived, and nothing has been written over it since.
+pub proof fn held_follows_format(capacity: Capacity, count: Count, position: Position) {
+  require position < count
+  claim is_held(capacity, count, position) == slot_order.start_still_has(capacity, count, position)
+
+  prove every other in 0..count {
+    slot_for(capacity, other) == slot_order.start_slot(capacity, other)
+  } by {
+    follows_format(capacity, other)
+  }
+
+  follows_format(capacity, position)
+  if is_held(capacity, count, position) { was_held(capacity, count, position + 1, position) }
+  if slot_for(capacity, position) is some(slot) {
+    found = position_in(capacity, count, slot)
+    if is_held(capacity, count, position) and found != position {
+      slots_differ(capacity, count, found, position)
+    }
+  }
+}
+
+// The same as `is_held`, on a scale of any width, just after the item at `last` has arrived.
+spec fn is_held_on(width: Int, capacity: Int, last: Int, position: Int) -> Bool {
+  scale.is_mark(width, position)
+    and even.is_held(capacity, scale.rank_of(width, last) + 1, scale.rank_of(width, position))
+}
+
+proof fn mirror_is_at_least_period(capacity: Int, position: Int) {
+  require capacity >= 1
+  claim even.mirror(capacity, position) >= 2 * capacity - 1
+}
+
+proof fn ending_is_held_on(level: Int, capacity: Int, last: Int, position: Position, bits: Int) {
+  require level >= 0, capacity >= 1, last >= 0, 0 <= bits <= 63
+  require is_held_on(pow2(level), capacity, last, position)
+  claim is_held_on(pow2(level), capacity, last, position % (1 << bits))
+  decreases level
+
+  width = pow2(level)
+  ending = position % (1 << bits)
+  scale.ending_is_mark(width, position, bits)
+  if level == 0 or bits == 0 { return }
+  if scale.rank_of(width, position) % 2 == 1 {
+    rank_grows(width, ending, position)
+    mirror_is_at_least_period(capacity, scale.rank_of(width, ending))
+  } else {
+    scale.scale_halves(pow2(level - 1), position)
+    scale.scale_halves(pow2(level - 1), ending)
+    scale.scale_halves(pow2(level - 1), last)
+    scale.ending_halves(position, bits)
+    ending_is_held_on(level - 1, capacity, last / 2, position / 2, bits - 1)
+  }
+}
+
+// While a position is held, so is each of its binary endings.
+pub proof fn ending_is_held(capacity: Capacity, count: Count, position: Position, bits: Int) {
+  require 0 <= bits <= 63, is_held(capacity, count, position)
+  claim is_held(capacity, count, position % (1 << bits))
+
+  level = Scale.for_capacity(capacity).bits - 1
+  pow2_is_shift(level)
+  scale.ending_is_mark(pow2(level), position, bits)
+  ending_is_held_on(level, capacity, count - 1, position, bits)
+}
