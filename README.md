@@ -98,3 +98,7 @@ The proofs about items are checked for histories of Text, and not for every type
   counts up to the largest.
 - That slot_order.stet itself still gives the first version's order, at 28 capacities up to 2^48
   and 40 counts up to the largest.
+- That `:recent` and `:start` favor their own end with few slots. At every capacity below 64, and a
+  selection of counts, at least half of the kept items are in the favored half of the stream. They're
+  in the favored quarter once the count is 16 × capacity, and the sixteenth at 256 × capacity.
+- That under `:even` and `:start`, no gap but the last is narrower than an earlier one.

@@ -103,3 +103,40 @@ test "under recent spacing, the newest item is kept, and gaps grow in proportion
     }
   }
 }
+
+// How far each kept item is from the end of the stream that `favoring` favors, nearest first.
+fn distances(layout: Layout, count: Count, favoring: Spacing) -> List<Int> {
+  positions = layout.places(count).map(place => place.position)
+  if favoring == :recent { positions.reversed().map(at => count - 1 - at) } else { positions }
+}
+
+test "a small buffer keeps at least half of its items near its favored end" {
+  layout = Layout { spacing: each(:recent, :start), capacity: each(1..64) }
+  for count in telling_counts(layout.capacity) {
+    middle = distances(layout, count, layout.spacing)[(layout.capacity - 1) / 2]
+    expect middle <= (count - 1) / 2
+    if count >= 16 * layout.capacity { expect middle <= (count - 1) / 4 }
+    if count >= 256 * layout.capacity { expect middle <= (count - 1) / 16 }
+  }
+}
+
+test "no part of a small buffer is farther from its favored end than under even spacing" {
+  layout = Layout { spacing: each(:recent, :start), capacity: each(1..64) }
+  for count in telling_counts(layout.capacity) {
+    evenly = distances(Layout { ..layout, spacing: :even }, count, layout.spacing)
+    for i, distance in distances(layout, count, layout.spacing) { expect distance <= evenly[i] }
+  }
+}
+
+test "in a small buffer too, even and start gaps never shrink" {
+  layout = Layout { spacing: each(:even, :start), capacity: each(1..64) }
+  for count in telling_counts(layout.capacity) {
+    expect gaps(layout.places(count), count)[..layout.capacity - 1].is_sorted()
+  }
+}
+
+test "after a decade at one item a second, 256 slots keep every 8th item at the dense end" {
+  layout = Layout { spacing: each(:recent, :start), capacity: 256 }
+  nearest = distances(layout, 315_360_001, layout.spacing)
+  for distance in 0..256 by 8 { expect nearest.has(distance) }
+}
