@@ -2,6 +2,7 @@
 import ./numbers { Capacity, Count, Position, Slot }
 import ./slot_order
 import ./spacing/even
+import ./spacing/gap_limit
 import ./spacing/recent
 import ./spacing/start
 
@@ -72,6 +73,13 @@ pub fn Layout.places(self, count: Count) -> List<Place> {
       and every i in 0..result.size { gap_after(result, i, count) * @capacity < 2 * count }
   }
 
+  // Under start spacing, each gap keeps to the limit for its distance from the start.
+  claim if @spacing == :start and gap_limit.applies(@capacity, count) {
+    result[0].position == 0 and every i, place in result {
+      gap_limit.allows(@capacity, count, gap_after(result, i, count), place.position)
+    }
+  }
+
   var places = List<Place>()
   for slot in 0..min(@capacity, count) {
     position = @position_in(slot, count) else panic("the slot is in use")
@@ -85,6 +93,7 @@ pub fn Layout.places(self, count: Count) -> List<Place> {
 
   places.sort_by_int(place => place.position)
   proof even_gaps(self, count, places)
+  proof start_gaps(self, count, places)
   places
 }
 

@@ -1,6 +1,7 @@
 // Laws about a whole stream. Each is a function that makes the calls that a user would. This file
 // is only here for its proofs, and the package's users can't import it.
 import ./layout { is_nearer }
+import ./spacing/gap_limit
 import ./thinned { Capacity, Count, History, Reading, Spacing }
 
 // Whatever the stream, and however often the history is saved and restored along the way, each
@@ -26,6 +27,14 @@ pub fn readings_of(
       and every i in 1..capacity {
         (result[i].position - result[i - 1].position) * capacity < 2 * stream.size
       }
+  }
+
+  // Under start spacing, each gap keeps to the limit for its distance from the start.
+  claim if succeeds and spacing == :start and gap_limit.applies(capacity, stream.size) {
+    result[0].position == 0 and every i, reading in result {
+      next = if i + 1 < capacity { result[i + 1].position } else { stream.size }
+      gap_limit.allows(capacity, stream.size, next - reading.position, reading.position)
+    }
   }
 
   history_of(spacing, capacity, stream, restarts).readings()

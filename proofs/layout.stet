@@ -51,3 +51,44 @@ proof fn even_gaps(layout: Layout, count: Count, places: [Place]) {
     }
   }
 }
+
+proof fn nothing_in_gap(layout: Layout, count: Count, places: [Place], i: Int, slot: Int) {
+  require lists_all_in_order(layout, count, places), 0 <= i < places.size
+  claim if layout.position_in(slot, count) is some(position) {
+    places[0].position <= position
+      and not (0 < position - places[i].position < gap_after(places, i, count))
+  }
+}
+
+proof fn start_gap(layout: Layout, count: Count, places: [Place], i: Int) {
+  require layout.spacing == :start, lists_all_in_order(layout, count, places)
+  require gap_limit.applies(layout.capacity, count), 0 <= i < places.size
+  claim gap_limit.allows(layout.capacity, count, gap_after(places, i, count), places[i].position)
+
+  from = places[i].position
+  to = from + gap_after(places, i, count)
+  prove every slot in 0..layout.capacity {
+    not (from < start.position_in(layout.capacity, count, slot) < to)
+  } by {
+    nothing_in_gap(layout, count, places, i, slot)
+  }
+
+  start.gap_is_allowed(layout.capacity, count, from, to)
+}
+
+proof fn start_gaps(layout: Layout, count: Count, places: [Place]) {
+  require lists_all_in_order(layout, count, places)
+  claim if layout.spacing == :start and gap_limit.applies(layout.capacity, count) {
+    places.size > 0 and places[0].position == 0 and every i, place in places {
+      gap_limit.allows(layout.capacity, count, gap_after(places, i, count), place.position)
+    }
+  }
+
+  if layout.spacing == :start and gap_limit.applies(layout.capacity, count) {
+    prove every i, place in places {
+      gap_limit.allows(layout.capacity, count, gap_after(places, i, count), place.position)
+    } by {
+      start_gap(layout, count, places, i)
+    }
+  }
+}

@@ -14,7 +14,7 @@ pub data Scale { bits: Int } where 1 <= bits <= 48
 
 // The coarsest scale on which the positions that first fill the buffer are all marks.
 pub fn Scale.for_capacity(capacity: Capacity) -> Scale {
-  claim capacity <= 2 * result.marks_per_doubling()
+  claim result.marks_per_doubling() <= capacity <= 2 * result.marks_per_doubling()
 
   Scale { bits: max(1, (capacity - 1).bit_width()) }
 }

@@ -3,9 +3,10 @@
 import ../numbers { Capacity, Count, Position, Slot }
 import ../slot_order
 import ./even
+import ./gap_limit
 import ./scale { Scale }
 
-part proofs/start
+part proofs/start, proofs/start_gaps
 
 // The slot that an arriving position is written to, if it's kept.
 pub fn slot_for(capacity: Capacity, position: Position) -> Slot? {

@@ -83,6 +83,15 @@ pub spec fn stride(capacity: Int, count: Int) -> Int {
   2 * stride(capacity, (count + 1) / 2)
 }
 
+// How many rounds of thinning have begun after `count` items. Each doubles the stride.
+pub spec fn rounds(capacity: Int, count: Int) -> Int {
+  claim result >= 0 and pow2(result) == stride(capacity, count)
+  decreases max(count, 0)
+
+  if capacity < 1 or count <= capacity { return 0 }
+  1 + rounds(capacity, (count + 1) / 2)
+}
+
 // The next multiple of the stride after a position.
 pub spec fn next_on_stride(capacity: Int, count: Int, position: Int) -> Int {
   decreases max(count, 0)

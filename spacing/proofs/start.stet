@@ -26,6 +26,18 @@ pub proof fn slots_differ(capacity: Capacity, count: Int, a: Position, b: Positi
   even.slots_differ(capacity, ranks, scale.rank_of(width, a), scale.rank_of(width, b))
 }
 
+pub proof fn held_is_in_its_slot(capacity: Capacity, count: Count, position: Position) {
+  require is_held(capacity, count, position), capacity <= count
+  claim slot_for(capacity, position) is some(slot)
+    and position_in(capacity, count, slot) == position
+
+  was_held(capacity, count, position + 1, position)
+  if slot_for(capacity, position) is some(slot) {
+    found = position_in(capacity, count, slot)
+    if found != position { slots_differ(capacity, count, found, position) }
+  }
+}
+
 pub proof fn follows_format(capacity: Capacity, position: Position) {
   claim slot_for(capacity, position) == slot_order.start_slot(capacity, position)
 
