@@ -85,7 +85,7 @@ For every spacing, capacity and count:
 - The buffer drops nothing until it's full, and never outgrows its capacity.
 - `:even` and `:start` keep the first item, and `:recent` keeps the newest.
 - Under `:even`, every gap in a full buffer is less than 2 × count / capacity.
-- Under `:start`, every gap in a full buffer keeps to the limit above.
+- Under `:recent` and `:start`, every gap in a full buffer keeps to the limit above.
 - `nearest` returns as many readings as were asked for, or all that there are, and leaves out none
   that's nearer.
 - `restore` accepts exactly the right number of slots, and keeps what it's given. It can't tell
@@ -95,8 +95,6 @@ For every spacing, capacity and count:
 The proofs about items are checked for histories of Text, and not for every type of item.
 
 ## What's only tested
-- The limit on gaps under `:recent`, for capacities from 64 to 300 and a selection of
-  counts up to the largest.
 - That slot_order.stet itself still gives the first version's order, at 28 capacities up to 2^48
   and 40 counts up to the largest.
 - That `:recent` and `:start` favor their own end with few slots. At every capacity below 64, and a

@@ -80,6 +80,13 @@ pub fn Layout.places(self, count: Count) -> List<Place> {
     }
   }
 
+  // Under recent spacing, each gap keeps to the limit for its distance from the newest item.
+  claim if @spacing == :recent and gap_limit.applies(@capacity, count) {
+    every i, place in result {
+      gap_limit.allows(@capacity, count, gap_before(result, i), count - 1 - place.position)
+    }
+  }
+
   var places = List<Place>()
   for slot in 0..min(@capacity, count) {
     position = @position_in(slot, count) else panic("the slot is in use")
@@ -94,6 +101,7 @@ pub fn Layout.places(self, count: Count) -> List<Place> {
   places.sort_by_int(place => place.position)
   proof even_gaps(self, count, places)
   proof start_gaps(self, count, places)
+  proof recent_gaps(self, count, places)
   places
 }
 
@@ -139,4 +147,11 @@ pub spec fn gap_after(places: [Place], i: Int, count: Int) -> Int {
   require 0 <= i < places.size
 
   (if i + 1 < places.size { places[i + 1].position } else { count }) - places[i].position
+}
+
+// How far it is to a place from the one before, or to the first from the start of the stream.
+pub spec fn gap_before(places: [Place], i: Int) -> Int {
+  require 0 <= i < places.size
+
+  places[i].position - (if i > 0 { places[i - 1].position } else { 0 })
 }

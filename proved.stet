@@ -37,6 +37,15 @@ pub fn readings_of(
     }
   }
 
+  // Under recent spacing, each gap keeps to the limit for its distance from the newest item.
+  claim if succeeds and spacing == :recent and gap_limit.applies(capacity, stream.size) {
+    every i, reading in result {
+      previous = if i > 0 { result[i - 1].position } else { 0 }
+      age = stream.size - 1 - reading.position
+      gap_limit.allows(capacity, stream.size, reading.position - previous, age)
+    }
+  }
+
   history_of(spacing, capacity, stream, restarts).readings()
 }
 

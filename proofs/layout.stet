@@ -92,3 +92,37 @@ proof fn start_gaps(layout: Layout, count: Count, places: [Place]) {
     }
   }
 }
+
+proof fn recent_gap(layout: Layout, count: Count, places: [Place], i: Int) {
+  require layout.spacing == :recent, lists_all_in_order(layout, count, places)
+  require gap_limit.applies(layout.capacity, count), 0 <= i < places.size
+
+  spec to = places[i].position
+  claim gap_limit.allows(layout.capacity, count, gap_before(places, i), count - 1 - to)
+
+  from = to - gap_before(places, i)
+  prove every slot in 0..layout.capacity {
+    not (from < recent.position_in(layout.capacity, count, slot) < to)
+  } by {
+    nothing_in_gap(layout, count, places, max(i - 1, 0), slot)
+  }
+
+  recent.gap_is_allowed(layout.capacity, count, from, to)
+}
+
+proof fn recent_gaps(layout: Layout, count: Count, places: [Place]) {
+  require lists_all_in_order(layout, count, places)
+  claim if layout.spacing == :recent and gap_limit.applies(layout.capacity, count) {
+    every i, place in places {
+      gap_limit.allows(layout.capacity, count, gap_before(places, i), count - 1 - place.position)
+    }
+  }
+
+  if layout.spacing == :recent and gap_limit.applies(layout.capacity, count) {
+    prove every i, place in places {
+      gap_limit.allows(layout.capacity, count, gap_before(places, i), count - 1 - place.position)
+    } by {
+      recent_gap(layout, count, places, i)
+    }
+  }
+}

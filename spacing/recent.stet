@@ -8,9 +8,11 @@
 import ../numbers { Capacity, Count, Position, Slot }
 import ../slot_order
 import ./even { lowest_bit }
+import ./gap_limit
+import ./scale
 import ./start
 
-part proofs/recent
+part proofs/endings, proofs/recent, proofs/recent_gaps
 
 // The slot that an arriving position is written to.
 pub fn slot_for(capacity: Capacity, position: Position) -> Slot {

@@ -6,7 +6,7 @@ import ./even
 import ./gap_limit
 import ./scale { Scale }
 
-part proofs/start, proofs/start_gaps
+part proofs/start, proofs/start_gaps, proofs/start_lanes
 
 // The slot that an arriving position is written to, if it's kept.
 pub fn slot_for(capacity: Capacity, position: Position) -> Slot? {

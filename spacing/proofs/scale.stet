@@ -123,3 +123,45 @@ pub proof fn ending_is_mark(width: Int, position: Position, bits: Int) {
     ending_is_mark(width, position / 2, bits - 1)
   }
 }
+
+// How many bits there are from a position's highest set bit to its lowest.
+pub spec fn significant_bits(n: Position) -> Int { n.bit_width() - n.trailing_zeros() }
+
+pub proof fn bits_halve(n: Position) {
+  require n > 0
+  claim n.bit_width() == (n / 2).bit_width() + 1 by bits
+  claim n.trailing_zeros() == if n % 2 == 1 { 0 } else { (n / 2).trailing_zeros() + 1 } by bits
+  claim n.trailing_zeros() < n.bit_width() by bits
+}
+
+pub proof fn width_is_logarithm(n: Position, bits: Int) {
+  require bits >= 0
+  claim (n < pow2(bits)) == (n.bit_width() <= bits)
+  decreases n
+
+  if n > 0 and bits > 0 {
+    bits_halve(n)
+    width_is_logarithm(n / 2, bits - 1)
+  }
+}
+
+// The marks are the positions that have few significant bits.
+pub proof fn counts_bits(level: Int, n: Position) {
+  require n > 0
+  claim significant_bits(n) >= 1
+  claim if level >= 0 { (n < 2 * pow2(level)) == (n.bit_width() <= level + 1) }
+  claim if level >= 0 {
+    is_mark(pow2(level), n) == (significant_bits(n) <= level + 1)
+  }
+
+  decreases n
+
+  bits_halve(n)
+  if level >= 0 { width_is_logarithm(n, level + 1) }
+  if n > 1 { counts_bits(level, n / 2) }
+}
+
+pub proof fn wider_has_mark(width: Int, wider: Int, position: Int) {
+  require 1 <= width <= wider, is_mark(width, position)
+  claim is_mark(wider, position)
+}

@@ -1,0 +1,347 @@
+// Why recent spacing keeps to the gap limit.
+//
+// Start spacing holds its whole grid, so a position's lane takes in at least `grid_bits` bits from
+// its lowest set bit up. Nothing else goes in that lane until those bits come round again, so the
+// more zeros a position ends in, the longer it stays. It can still be lost early, if its lane is
+// just off the grid and start spacing overwrites that. But then the positions half a step to either
+// side of it are still there, since their lanes are smaller and so are overwritten later.
+part of recent
+
+spec fn is_kept(capacity: Capacity, count: Count, position: Position) -> Bool {
+  any slot in 0..min(capacity, count) { position_in(capacity, count, slot) == position }
+}
+
+// Whether the grid has the endings of this position that are up to `width` bits long.
+spec fn grid_has_endings(capacity: Capacity, count: Count, position: Position, width: Int) -> Bool {
+  0 < position < count
+    and start.grid_bits(capacity, count) >= 1
+    and position.trailing_zeros() >= start.rounds(capacity, count)
+    and 0 <= width <= position.trailing_zeros() + start.grid_bits(capacity, count)
+}
+
+proof fn lane_is_ending(capacity: Capacity, position: Position, width: Int) {
+  require position > 0, position.trailing_zeros() < width <= 63
+  require start.is_held(capacity, position + 1, low_bits(position, width))
+
+  spec lane = lane_of(capacity, position)
+  claim lane > 0 and lane.trailing_zeros() == position.trailing_zeros()
+  claim low_bits(lane, width) == low_bits(position, width)
+
+  lane_is_longest(capacity, position, width)
+  ending_bits(position, width)
+  ending_bits(lane, width)
+}
+
+proof fn grid_ending_is_held(capacity: Capacity, count: Count, position: Position, width: Int) {
+  require grid_has_endings(capacity, count, position, width), width <= 63
+  claim start.is_held(capacity, count, low_bits(position, width))
+  claim start.is_held(capacity, position + 1, low_bits(position, width))
+
+  ending = low_bits(position, width)
+  ending_bits(position, width)
+  if ending > 0 {
+    start.coarse_is_held(capacity, count, ending)
+    start.was_held(capacity, count, position + 1, ending)
+  }
+}
+
+// A position's lane ends in as many zeros as it does, and is at most one bit off the grid.
+proof fn lane_bits(capacity: Capacity, count: Count, position: Position) {
+  require grid_has_endings(capacity, count, position, 0)
+
+  spec lane = lane_of(capacity, position)
+  claim lane > 0 and lane.trailing_zeros() == position.trailing_zeros()
+  claim if count <= 2 * position + 1 {
+    scale.significant_bits(lane) <= start.grid_bits(capacity, count) + 1
+  }
+
+  scale.bits_halve(position)
+  grid_ending_is_held(capacity, count, position, position.trailing_zeros() + 1)
+  lane_is_ending(capacity, position, position.trailing_zeros() + 1)
+  if count <= 2 * position + 1 {
+    start.lately_held_is_near_grid(capacity, count, position, lane_of(capacity, position))
+  }
+}
+
+// A later position in the same lane is a whole number of turns away.
+proof fn lane_comes_round(
+  capacity: Capacity,
+  count: Count,
+  position: Position,
+  later: Position,
+  width: Int,
+) {
+  require grid_has_endings(capacity, count, position, width), position < later < count
+  require lane_of(capacity, later) == lane_of(capacity, position)
+  claim later.trailing_zeros() == position.trailing_zeros()
+  claim later - position == pow2(width) or later - position >= 2 * pow2(width)
+
+  lane = lane_of(capacity, position)
+  lane_bits(capacity, count, position)
+  ending_is_low_bits(later, lane)
+  ending_bits(later, lane.bit_width())
+
+  bits = min(width, 63)
+  grid_ending_is_held(capacity, count, position, bits)
+  grid_ending_is_held(capacity, count, later, bits)
+  lane_is_longest(capacity, position, bits)
+  lane_is_longest(capacity, later, bits)
+  same_endings_are_apart(position, later, bits)
+}
+
+proof fn stays(capacity: Capacity, count: Count, position: Position) {
+  require position < count, capacity <= count
+  require start.is_held(capacity, count, lane_of(capacity, position))
+  require every later in position + 1..count {
+    lane_of(capacity, later) != lane_of(capacity, position)
+  }
+
+  claim is_kept(capacity, count, position)
+
+  found = position_in(capacity, count, slot_for(capacity, position))
+  same_slot_same_lane(capacity, count, lane_of(capacity, position), found)
+  prove found == position
+}
+
+// Whether a position that ends in more than `zeros` zeros had a lane that's just off the grid, and
+// `near` is half a step from it and recent.
+spec fn is_beside_hole(
+  capacity: Capacity,
+  count: Count,
+  zeros: Int,
+  hole: Position,
+  near: Position,
+) -> Bool {
+  is_beside(capacity, count, zeros, hole, near)
+    and start.is_just_off_grid(capacity, count, lane_of(capacity, hole))
+    and lane_of(capacity, hole).trailing_zeros() == hole.trailing_zeros()
+}
+
+spec fn is_beside(
+  capacity: Capacity,
+  count: Count,
+  zeros: Int,
+  round: Position,
+  near: Position,
+) -> Bool {
+  capacity <= count
+    and start.grid_bits(capacity, count) >= 1
+    and start.rounds(capacity, count) <= zeros < round.trailing_zeros()
+    and 0 < round < count
+    and near < count
+    and (near == round + pow2(zeros) or near == round - pow2(zeros))
+    and count <= min(round, near) + pow2(turn_bits(capacity, count, zeros))
+}
+
+// How many bits the grid covers of a position that ends in more than `zeros` zeros.
+spec fn turn_bits(capacity: Capacity, count: Count, zeros: Int) -> Int {
+  zeros + start.grid_bits(capacity, count) + 1
+}
+
+// The neighbor's ending is less than half the hole's lane.
+proof fn hole_has_large_lane(
+  capacity: Capacity,
+  count: Count,
+  zeros: Int,
+  hole: Position,
+  near: Position,
+) {
+  require is_beside_hole(capacity, count, zeros, hole, near)
+
+  spec width = turn_bits(capacity, count, zeros)
+  spec lane = lane_of(capacity, hole)
+  claim width < 63 and near > 0 and near.trailing_zeros() == zeros
+  claim lane >= pow2(width) + 2 * pow2(zeros)
+  claim lane + pow2(zeros) >= pow2(width) + low_bits(near, width)
+  claim lane >= 2 * low_bits(near, width)
+
+  grid_ending_is_held(capacity, count, hole, width)
+  lane_is_longest(capacity, hole, width)
+  beside_bits(hole, near, zeros)
+  ending_bits(lane, width)
+  ending_bits(near, width)
+  ending_leaves_room(hole, zeros + 1, width)
+  above_ending(lane, width)
+  pow2_grows(zeros + 1, width)
+  if low_bits(hole, width) == 0 {
+    scale.width_is_logarithm(lane, width + 1)
+  } else {
+    ending_moves(hole, near, width)
+  }
+}
+
+proof fn neighbor_lane_is_held(
+  capacity: Capacity,
+  count: Count,
+  zeros: Int,
+  hole: Position,
+  near: Position,
+) {
+  require is_beside_hole(capacity, count, zeros, hole, near)
+
+  spec width = turn_bits(capacity, count, zeros)
+  claim width < 63 and lane_of(capacity, near) == low_bits(near, width)
+  claim start.is_held(capacity, count, lane_of(capacity, near))
+
+  hole_has_large_lane(capacity, count, zeros, hole, near)
+  ending = low_bits(near, width)
+  ending_bits(near, width)
+  if ending.bit_width() < width {
+    start.coarse_is_held(capacity, count, ending)
+  } else {
+    start.half_outlasts(capacity, count, lane_of(capacity, hole), hole, ending, count - 1)
+  }
+
+  start.was_held(capacity, count, near + 1, ending)
+  lane_is_longest(capacity, near, width)
+  lane_bits(capacity, count, near)
+  short_lane_is_whole(lane_of(capacity, near), width)
+}
+
+// Half a turn later, a position that would take the neighbor's slot goes in a longer lane instead.
+proof fn neighbor_is_spared(
+  capacity: Capacity,
+  count: Count,
+  zeros: Int,
+  hole: Position,
+  near: Position,
+  later: Position,
+) {
+  require is_beside_hole(capacity, count, zeros, hole, near), near < later < count
+  claim lane_of(capacity, later) != lane_of(capacity, near)
+
+  if lane_of(capacity, later) != lane_of(capacity, near) { return }
+  width = turn_bits(capacity, count, zeros)
+  hole_has_large_lane(capacity, count, zeros, hole, near)
+  neighbor_lane_is_held(capacity, count, zeros, hole, near)
+  lane_comes_round(capacity, count, near, later, width - 1)
+  prove later == near + pow2(width - 1)
+
+  ending = low_bits(later, width)
+  ending_bits(later, width)
+  scale.width_is_logarithm(ending, width - 1)
+  if ending.bit_width() < width {
+    start.coarse_is_held(capacity, count, ending)
+    start.was_held(capacity, count, later + 1, ending)
+  } else {
+    ending_moves(later, near, width)
+    ending_leaves_room(later, zeros, width)
+    start.smaller_outlasts(capacity, count, zeros, lane_of(capacity, hole), hole, ending, later)
+  }
+
+  lane_is_longest(capacity, later, width)
+  low_bits_nest(near, width, width)
+  same_endings_are_apart(near, later, width)
+}
+
+// Of a recent round position and one that's half a step from it, at least one is kept.
+proof fn one_is_kept(
+  capacity: Capacity,
+  count: Count,
+  zeros: Int,
+  round: Position,
+  near: Position,
+) {
+  require is_beside(capacity, count, zeros, round, near)
+  claim is_kept(capacity, count, round) or is_kept(capacity, count, near)
+
+  width = turn_bits(capacity, count, zeros)
+  lane = lane_of(capacity, round)
+  lane_bits(capacity, count, round)
+  if scale.significant_bits(lane) <= start.grid_bits(capacity, count) {
+    start.coarse_is_held(capacity, count, lane)
+    prove every later in round + 1..count { lane_of(capacity, later) != lane } by {
+      if lane_of(capacity, later) == lane { lane_comes_round(capacity, count, round, later, width) }
+    }
+
+    stays(capacity, count, round)
+  } else {
+    scale.width_is_logarithm(lane, width)
+    neighbor_lane_is_held(capacity, count, zeros, round, near)
+    prove every later in near + 1..count {
+      lane_of(capacity, later) != lane_of(capacity, near)
+    } by {
+      neighbor_is_spared(capacity, count, zeros, round, near, later)
+    }
+
+    stays(capacity, count, near)
+  }
+}
+
+spec fn is_gap(capacity: Capacity, count: Count, from: Position, to: Position) -> Bool {
+  gap_limit.applies(capacity, count)
+    and from <= to < count
+    and every slot in 0..capacity { not (from < position_in(capacity, count, slot) < to) }
+}
+
+// A gap is at most a step, if the positions that are a step apart haven't come round by its age.
+proof fn gap_is_one_step(
+  capacity: Capacity,
+  count: Count,
+  from: Position,
+  to: Position,
+  zeros: Int,
+) {
+  require is_gap(capacity, count, from, to), zeros >= start.rounds(capacity, count)
+  require count - to + 2 * pow2(zeros) <= pow2(turn_bits(capacity, count, zeros))
+  claim to - from <= 2 * pow2(zeros)
+
+  if to - from <= 2 * pow2(zeros) { return }
+  start.grid_is_fine(capacity, count)
+  scale.width_is_logarithm(to, zeros + 1)
+  round = to - 1 - low_bits(to - 1, zeros + 1)
+  ending_bits(to - 1, zeros + 1)
+  rounded_down(to - 1, zeros + 1)
+  near = if round + pow2(zeros) < to { round + pow2(zeros) } else { round - pow2(zeros) }
+  one_is_kept(capacity, count, zeros, round, near)
+}
+
+// Doubles the step until it's long enough for the gap's age.
+proof fn gap_grows_with_age(
+  capacity: Capacity,
+  count: Count,
+  from: Position,
+  to: Position,
+  zeros: Int,
+) {
+  spec age = count - 1 - to
+  spec bits = start.grid_bits(capacity, count)
+
+  require is_gap(capacity, count, from, to), bits >= 1, zeros >= start.rounds(capacity, count)
+  require zeros == start.rounds(capacity, count) or age >= pow2(bits + zeros) - pow2(zeros)
+
+  claim to - from <= 2 * pow2(start.rounds(capacity, count))
+    or (to - from) * (pow2(bits) - 1) <= 2 * age
+
+  decreases max(count - pow2(zeros), 0)
+
+  pow2_grows(zeros, bits + zeros)
+  if count - to + 2 * pow2(zeros) > pow2(turn_bits(capacity, count, zeros)) {
+    gap_grows_with_age(capacity, count, from, to, zeros + 1)
+  } else {
+    gap_is_one_step(capacity, count, from, to, zeros)
+    pow2_of_sum(bits, zeros)
+    mul_monotonic(to - from, 2 * pow2(zeros), pow2(bits) - 1)
+  }
+}
+
+pub proof fn gap_is_allowed(capacity: Capacity, count: Count, from: Position, to: Position) {
+  require gap_limit.applies(capacity, count), from <= to < count
+  require every slot in 0..capacity { not (from < position_in(capacity, count, slot) < to) }
+  claim gap_limit.allows(capacity, count, to - from, count - 1 - to)
+
+  start.grid_is_fine(capacity, count)
+  gap_grows_with_age(capacity, count, from, to, start.rounds(capacity, count))
+
+  gap = to - from
+  reach = max(capacity, count - 1 - to)
+  steps = gap_limit.half_doublings(capacity, count) + 4
+  width = start.grid_width(capacity, count)
+  if gap <= 2 * steps {
+    product_grows(gap, capacity, 2 * steps, reach)
+  } else {
+    mul_nonnegative(steps - 1, width - 1)
+    mul_monotonic(capacity, steps * (2 * width - 1), gap)
+    mul_monotonic(gap * (2 * width - 1), 2 * reach, steps)
+  }
+}
