@@ -36,8 +36,9 @@ kept position to the next or to an end of the stream, has these limits:
 - Under `:recent` and `:start`, with 64 slots or more, it's at most
   4 × (log2(count / capacity) + 2) × max(1, distance / capacity), where the distance is from the
   dense end of the stream to the gap. That end is thinned too, though slowly: after a decade at one
-  item a second, 256 slots keep every 8th item there. Fewer than 64 slots work, but a long stream's
-  gaps can be much wider.
+  item a second, 256 slots keep every 8th item there. With fewer than 64 slots, the limit holds
+  while the count is below capacity × 2^(capacity - 2), which is 34 billion for 32 slots and 262,144
+  for 16. After that, gaps can be much wider.
 
 ## Calls
 | `History<T>` | What it does |

@@ -74,32 +74,59 @@ fn gap_limit(capacity: Capacity, count: Count, distance: Int) -> F64 {
   4.0 * (doublings + 2.0) * max(1.0, F64(distance) / F64(capacity))
 }
 
+// The most of its limit that any gap takes up. The claims use whole numbers, and this uses
+// README.md's own formula.
+fn share_of_limit(layout: Layout, count: Count) -> F64 {
+  places = layout.places(count)
+  widths = gaps(places, count)
+  var share = 0.0, previous = -1
+  for i, place in places {
+    (gap, distance) = if layout.spacing == :recent {
+      (place.position - previous, count - 1 - place.position)
+    } else {
+      (widths[i], place.position)
+    }
+
+    share = max(share, F64(gap) / gap_limit(layout.capacity, count, distance))
+    previous = place.position
+  }
+
+  share
+}
+
 test "under start spacing, gaps never shrink, and grow in proportion to the position" {
   layout = Layout { spacing: :start, capacity: each(64, 65, 100, 127, 256, 300) }
   for count in telling_counts(layout.capacity) {
     places = layout.places(count)
-    widths = gaps(places, count)
     expect places[0].position == 0
 
     // The last gap is still growing.
-    expect widths[..widths.size - 1].is_sorted()
-    for i, place in places {
-      expect F64(widths[i]) <= gap_limit(layout.capacity, count, place.position)
-    }
+    expect gaps(places, count)[..places.size - 1].is_sorted()
+    expect share_of_limit(layout, count) <= 1.0
   }
 }
 
 test "under recent spacing, the newest item is kept, and gaps grow in proportion to age" {
   layout = Layout { spacing: :recent, capacity: each(64, 65, 100, 127, 256, 300) }
   for count in telling_counts(layout.capacity) {
-    places = layout.places(count)
-    expect places.last()?.position == count - 1
+    expect layout.places(count).last()?.position == count - 1
+    expect share_of_limit(layout, count) <= 1.0
+  }
+}
 
-    var previous = -1
-    for place in places {
-      age = count - 1 - place.position
-      expect F64(place.position - previous) <= gap_limit(layout.capacity, count, age)
-      previous = place.position
+test "the gap limit holds where it has the least to spare" {
+  (capacity, count) =
+    each((64, 103_079_215_106), (108, 864_691_128_455_135_234), (114, (3 << 61) + 1))
+  expect 0.98 < share_of_limit(Layout { spacing: :recent, capacity }, count) <= 1.0
+}
+
+// Recent spacing comes closest just after 3 or 5 times a power of two, with fewer than 116 slots.
+test "the gap limit holds at each capacity up to 130, for as long as README.md says" {
+  layout = Layout { spacing: each(:recent, :start), capacity: each(3..=130) }
+  for shift in 0..=60 {
+    for count in [4, 5, 6, 7].map(factor => (factor << shift) + 1) {
+      is_covered = layout.capacity >= 64 or count >> (layout.capacity - 2) < layout.capacity
+      if count >= layout.capacity and is_covered { expect share_of_limit(layout, count) <= 1.0 }
     }
   }
 }
