@@ -28,9 +28,10 @@ pub fn Layout.slot_for(self, position: Position) -> Slot? {
   claim if @spacing == :start { result == slot_order.start_slot(@capacity, position) }
   claim if @spacing == :recent { result == slot_order.recent_slot(@capacity, position) }
 
+  // Each spacing has its own proof of that.
   proof even.follows_format(@capacity, position)
-  proof start.follows_format(@capacity, position)
   proof recent.follows_format(@capacity, position)
+  proof start.follows_format(@capacity, position)
   match @spacing {
     :even => even.slot_for(@capacity, position)
     :recent => recent.slot_for(@capacity, position)

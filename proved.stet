@@ -58,12 +58,8 @@ pub proof fn favored_item_is_kept(history: History<Text>) {
 
   position = if history.layout.spacing == :recent { history.count - 1 } else { 0 }
   if history.layout.slot_for(position) is some(slot) {
-    prove history.layout.position_in(slot, history.count) == some(position)
     places = history.layout.places(history.count)
     prove any place in places { place.slot == slot }
-    if places.find_where(place => place.slot == slot) is some(i) {
-      prove history.readings()[i].position == position
-    }
   }
 }
 

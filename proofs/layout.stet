@@ -52,14 +52,6 @@ proof fn even_gaps(layout: Layout, count: Count, places: [Place]) {
   }
 }
 
-proof fn nothing_in_gap(layout: Layout, count: Count, places: [Place], i: Int, slot: Int) {
-  require lists_all_in_order(layout, count, places), 0 <= i < places.size
-  claim if layout.position_in(slot, count) is some(position) {
-    places[0].position <= position
-      and not (0 < position - places[i].position < gap_after(places, i, count))
-  }
-}
-
 proof fn start_gap(layout: Layout, count: Count, places: [Place], i: Int) {
   require layout.spacing == :start, lists_all_in_order(layout, count, places)
   require gap_limit.applies(layout.capacity, count), 0 <= i < places.size
@@ -67,11 +59,6 @@ proof fn start_gap(layout: Layout, count: Count, places: [Place], i: Int) {
 
   from = places[i].position
   to = from + gap_after(places, i, count)
-  prove every slot in 0..layout.capacity {
-    not (from < start.position_in(layout.capacity, count, slot) < to)
-  } by {
-    nothing_in_gap(layout, count, places, i, slot)
-  }
 
   start.gap_is_allowed(layout.capacity, count, from, to)
 }
@@ -101,11 +88,6 @@ proof fn recent_gap(layout: Layout, count: Count, places: [Place], i: Int) {
   claim gap_limit.allows(layout.capacity, count, gap_before(places, i), count - 1 - to)
 
   from = to - gap_before(places, i)
-  prove every slot in 0..layout.capacity {
-    not (from < recent.position_in(layout.capacity, count, slot) < to)
-  } by {
-    nothing_in_gap(layout, count, places, max(i - 1, 0), slot)
-  }
 
   recent.gap_is_allowed(layout.capacity, count, from, to)
 }

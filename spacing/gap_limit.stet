@@ -25,12 +25,7 @@ pub proof fn is_within_logarithm(capacity: Int, count: Int) {
   claim pow2(half_doublings(capacity, count)) * capacity * capacity <= count * count
   decreases count
 
-  if count >= 2 * capacity {
-    is_within_logarithm(capacity, count / 2)
-    product_grows(2 * (count / 2), 2 * (count / 2), count, count)
-  } else if 2 * count >= 3 * capacity {
-    product_grows(3 * capacity, 3 * capacity, 2 * count, 2 * count)
-  }
+  if count >= 2 * capacity { is_within_logarithm(capacity, count / 2) }
 }
 
 proof fn doublings_are_below(capacity: Int, count: Int, most: Int) {
@@ -46,6 +41,5 @@ pub proof fn has_enough_slots(capacity: Int, count: Int) {
   require capacity >= 1, count <= Int.max_value(), applies(capacity, count)
   claim half_doublings(capacity, count) + 4 < 2 * capacity
 
-  pow2_is_shift(62)
   doublings_are_below(capacity, count, if capacity >= 64 { 62 } else { capacity - 2 })
 }

@@ -83,6 +83,7 @@ fn lane_of(capacity: Capacity, position: Position) -> Position {
 
   var lane: Position = 0
   loop {
+    // The lane so far is always one that the position could go in.
     invariant lane < position and start.is_held(capacity, count, lane) and ends_with(position, lane)
     decreases position - lane
 

@@ -21,7 +21,6 @@ proof fn above_ending(n: Position, width: Int) {
   claim n - low_bits(n, width) >= pow2(width)
 
   pow2_is_shift(width)
-  prove n - low_bits(n, width) >= 1 << width by bits
 }
 
 // An ending is a multiple of any power of two that the number is.
@@ -43,9 +42,6 @@ proof fn ending_moves(a: Position, b: Position, width: Int) {
   claim low_bits(b, width) == low_bits(a, width) + b - a
 
   pow2_is_shift(width)
-  low_bits_is_remainder(a, width)
-  low_bits_is_remainder(b, width)
-  division_is_unique(b, 1 << width, a / (1 << width), low_bits(a, width) + b - a)
 }
 
 proof fn same_endings_are_apart(a: Position, b: Position, width: Int) {
@@ -53,9 +49,6 @@ proof fn same_endings_are_apart(a: Position, b: Position, width: Int) {
   claim width < 63 and (b - a == pow2(width) or b - a >= 2 * pow2(width))
 
   pow2_is_shift(width)
-  same_low_bits(a, b, width)
-  apart = b - a
-  prove width < 63 and (apart == 1 << width or apart >= 2 * (1 << width)) by bits
 }
 
 proof fn beside_bits(round: Position, near: Position, zeros: Int) {

@@ -128,16 +128,6 @@ pub proof fn held_is_in_its_slot(capacity: Capacity, count: Count, position: Pos
   if found != position { slots_differ(capacity, count, found, position) }
 }
 
-proof fn kept_by_odd_part(capacity: Int, position: Int) {
-  require capacity >= 1, position >= 0
-  claim is_held(capacity, position + 1, position) == (slot_order.odd_part(position) < capacity)
-  decreases position
-
-  if position > 0 and position % 2 == 0 { kept_by_odd_part(capacity, position / 2) }
-}
-
 pub proof fn follows_format(capacity: Capacity, position: Position) {
   claim slot_for(capacity, position) == slot_order.even_slot(capacity, position)
-
-  kept_by_odd_part(capacity, position)
 }

@@ -55,11 +55,6 @@ proof fn low_bits_nest(n: Position, short: Int, long: Int) {
   claim low_bits(low_bits(n, long), short) == low_bits(n, short) by bits
 }
 
-proof fn same_low_bits(a: Position, b: Position, width: Int) {
-  require 0 <= width <= 63, a <= b
-  claim (low_bits(a, width) == low_bits(b, width)) == (low_bits(b - a, width) == 0) by bits
-}
-
 // A lane's next extension is an ending of the position too, and there's none between the two.
 proof fn extension_is_ending(position: Position, lane: Position, width: Int) {
   require 0 <= width <= 63, ends_with(position, lane), lane < position
@@ -69,10 +64,7 @@ proof fn extension_is_ending(position: Position, lane: Position, width: Int) {
   claim if width < longer.bit_width() { low_bits(lane, width) == low_bits(position, width) }
 
   rest = position - lane
-  if width < (lane + lowest_bit(rest)).bit_width() {
-    prove low_bits(rest, width) == 0 by bits
-    same_low_bits(lane, position, width)
-  }
+  if width < (lane + lowest_bit(rest)).bit_width() { prove low_bits(rest, width) == 0 by bits }
 }
 
 // A position's lane takes in every ending of it that's held.
@@ -103,12 +95,10 @@ proof fn lane_follows_format(capacity: Capacity, position: Position, width: Int)
 
   lane = lane_of(capacity, position)
   ending = low_bits(position, width)
-  low_bits_is_remainder(position, width)
   start.held_follows_format(capacity, position + 1, ending)
   ending_is_low_bits(position, lane)
   if start.is_held(capacity, position + 1, ending) {
     lane_is_longest(capacity, position, width)
-    short_lane_is_whole(lane, width)
   } else {
     lane_follows_format(capacity, position, width - 1)
   }

@@ -55,7 +55,6 @@ proof fn lane_bits(capacity: Capacity, count: Count, position: Position) {
     scale.significant_bits(lane) <= start.grid_bits(capacity, count) + 1
   }
 
-  scale.bits_halve(position)
   grid_ending_is_held(capacity, count, position, position.trailing_zeros() + 1)
   lane_is_ending(capacity, position, position.trailing_zeros() + 1)
   if count <= 2 * position + 1 {
@@ -100,11 +99,9 @@ proof fn stays(capacity: Capacity, count: Count, position: Position) {
 
   found = position_in(capacity, count, slot_for(capacity, position))
   same_slot_same_lane(capacity, count, lane_of(capacity, position), found)
-  prove found == position
 }
 
-// Whether a position that ends in more than `zeros` zeros had a lane that's just off the grid, and
-// `near` is half a step from it and recent.
+// The same as `is_beside`, for a round position that may be lost, as its lane is just off the grid.
 spec fn is_beside_hole(
   capacity: Capacity,
   count: Count,
@@ -117,6 +114,8 @@ spec fn is_beside_hole(
     and lane_of(capacity, hole).trailing_zeros() == hole.trailing_zeros()
 }
 
+// Whether `round` is a multiple of the step, which is 2^(zeros + 1), `near` is half a step from it,
+// and both are less than a turn old.
 spec fn is_beside(
   capacity: Capacity,
   count: Count,
@@ -133,12 +132,13 @@ spec fn is_beside(
     and count <= min(round, near) + pow2(turn_bits(capacity, count, zeros))
 }
 
-// How many bits the grid covers of a position that ends in more than `zeros` zeros.
+// How many bits the grid covers of a position that ends in more than `zeros` zeros. A turn is the
+// time that those bits take to come round.
 spec fn turn_bits(capacity: Capacity, count: Count, zeros: Int) -> Int {
   zeros + start.grid_bits(capacity, count) + 1
 }
 
-// The neighbor's ending is less than half the hole's lane.
+// The neighbor's ending is at most half the hole's lane.
 proof fn hole_has_large_lane(
   capacity: Capacity,
   count: Count,
@@ -162,7 +162,6 @@ proof fn hole_has_large_lane(
   ending_bits(near, width)
   ending_leaves_room(hole, zeros + 1, width)
   above_ending(lane, width)
-  pow2_grows(zeros + 1, width)
   if low_bits(hole, width) == 0 {
     scale.width_is_logarithm(lane, width + 1)
   } else {
@@ -230,7 +229,6 @@ proof fn neighbor_is_spared(
   }
 
   lane_is_longest(capacity, later, width)
-  low_bits_nest(near, width, width)
   same_endings_are_apart(near, later, width)
 }
 
@@ -264,6 +262,7 @@ proof fn one_is_kept(
       neighbor_is_spared(capacity, count, zeros, round, near, later)
     }
 
+    // The round position may have been lost with its lane, but its neighbor can't have been.
     stays(capacity, count, near)
   }
 }
@@ -321,7 +320,6 @@ proof fn gap_grows_with_age(
   } else {
     gap_is_one_step(capacity, count, from, to, zeros)
     pow2_of_sum(bits, zeros)
-    mul_monotonic(to - from, 2 * pow2(zeros), pow2(bits) - 1)
   }
 }
 
@@ -337,11 +335,5 @@ pub proof fn gap_is_allowed(capacity: Capacity, count: Count, from: Position, to
   reach = max(capacity, count - 1 - to)
   steps = gap_limit.half_doublings(capacity, count) + 4
   width = start.grid_width(capacity, count)
-  if gap <= 2 * steps {
-    product_grows(gap, capacity, 2 * steps, reach)
-  } else {
-    mul_nonnegative(steps - 1, width - 1)
-    mul_monotonic(capacity, steps * (2 * width - 1), gap)
-    mul_monotonic(gap * (2 * width - 1), 2 * reach, steps)
-  }
+  if gap > 2 * steps { mul_monotonic(gap * (2 * width - 1), 2 * reach, steps) }
 }

@@ -75,7 +75,6 @@ pub proof fn width_follows_format(capacity: Capacity) {
   if capacity > 2 {
     half = (capacity + 1) / 2
     width_follows_format(half)
-    prove (capacity - 1).bit_width() == (half - 1).bit_width() + 1 by bits
   }
 }
 
@@ -118,10 +117,7 @@ pub proof fn ending_is_mark(width: Int, position: Position, bits: Int) {
 
   decreases bits
 
-  if bits > 0 {
-    ending_halves(position, bits)
-    ending_is_mark(width, position / 2, bits - 1)
-  }
+  if bits > 0 { ending_is_mark(width, position / 2, bits - 1) }
 }
 
 // How many bits there are from a position's highest set bit to its lowest.
@@ -139,10 +135,7 @@ pub proof fn width_is_logarithm(n: Position, bits: Int) {
   claim (n < pow2(bits)) == (n.bit_width() <= bits)
   decreases n
 
-  if n > 0 and bits > 0 {
-    bits_halve(n)
-    width_is_logarithm(n / 2, bits - 1)
-  }
+  if n > 0 and bits > 0 { width_is_logarithm(n / 2, bits - 1) }
 }
 
 // The marks are the positions that have few significant bits.

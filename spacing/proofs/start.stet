@@ -31,7 +31,6 @@ pub proof fn held_is_in_its_slot(capacity: Capacity, count: Count, position: Pos
   claim slot_for(capacity, position) is some(slot)
     and position_in(capacity, count, slot) == position
 
-  was_held(capacity, count, position + 1, position)
   if slot_for(capacity, position) is some(slot) {
     found = position_in(capacity, count, slot)
     if found != position { slots_differ(capacity, count, found, position) }
@@ -58,8 +57,6 @@ pub proof fn held_follows_format(capacity: Capacity, count: Count, position: Pos
     follows_format(capacity, other)
   }
 
-  follows_format(capacity, position)
-  if is_held(capacity, count, position) { was_held(capacity, count, position + 1, position) }
   if slot_for(capacity, position) is some(slot) {
     found = position_in(capacity, count, slot)
     if is_held(capacity, count, position) and found != position {
@@ -108,6 +105,5 @@ pub proof fn ending_is_held(capacity: Capacity, count: Count, position: Position
 
   level = Scale.for_capacity(capacity).bits - 1
   pow2_is_shift(level)
-  scale.ending_is_mark(pow2(level), position, bits)
   ending_is_held_on(level, capacity, count - 1, position, bits)
 }

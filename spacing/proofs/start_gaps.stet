@@ -91,13 +91,9 @@ pub proof fn grid_is_fine(capacity: Capacity, count: Count) {
   if zeros == 0 { return }
 
   rank_is_logarithmic(width, capacity, count, count - 1)
-  prove pow2(zeros) * capacity < most * width
-  mul_monotonic(width, capacity, most)
-  factor_is_smaller(pow2(zeros), most, capacity)
   if zeros > level {
     pow2_grows(level, zeros)
     mul_monotonic(2 * width, pow2(zeros), capacity)
-    factor_is_smaller(2 * capacity, most, width)
     gap_limit.has_enough_slots(capacity, count)
   } else {
     pow2_of_sum(level - zeros, zeros)
@@ -123,8 +119,6 @@ proof fn next_is_near(level: Int, zeros: Int, position: Int) {
 
   if zeros > 0 or position >= 2 * pow2(level) {
     next_is_near(level, max(zeros - 1, 0), position / 2)
-    half = next_on_grid(pow2(level), max(zeros - 1, 0), position / 2)
-    mul_monotonic(2 * half - position, 2 * (half - position / 2), pow2(level))
   }
 }
 
@@ -148,5 +142,4 @@ pub proof fn gap_is_allowed(capacity: Capacity, count: Count, from: Position, to
   prove (to - from) * width <= max(capacity, from)
   steps = gap_limit.half_doublings(capacity, count) + 4
   mul_monotonic(capacity, 2 * steps * width, to - from)
-  mul_monotonic((to - from) * width, max(capacity, from), 2 * steps)
 }

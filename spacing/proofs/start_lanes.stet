@@ -43,7 +43,6 @@ proof fn lately_held_on(
   decreases zeros
 
   if zeros > 0 {
-    prove ranks > 2 * capacity by { unfold even.rounds(capacity, ranks) 2 }
     scale.scale_halves(pow2(level + zeros - 1), position)
     scale.scale_halves(pow2(level + zeros - 1), then)
     lately_held_on(level, zeros - 1, capacity, (ranks + 1) / 2, then / 2, position / 2)
@@ -66,7 +65,6 @@ pub proof fn lately_held_is_near_grid(
   width = pow2(level)
   zeros = rounds(capacity, count)
   pow2_is_shift(level)
-  scale.counts_bits(level, position)
   if zeros == 0 or position < 2 * width { return }
 
   rank_grows(width, count - 1, 2 * then)
@@ -83,8 +81,6 @@ spec fn rank_sum(width: Int, position: Int, time: Int) -> Int {
 proof fn odd_rank(width: Int, position: Int) {
   require width >= 1, scale.is_mark(2 * width, position), not scale.is_mark(width, position)
   claim scale.rank_of(2 * width, position) % 2 == 1
-
-  scale.scale_halves(width, position)
 }
 
 proof fn outlasts_on(
@@ -117,7 +113,6 @@ proof fn outlasts_on(
   } else {
     half = pow2(level + zeros - 1)
     pow2_grows(level, level + zeros - 1)
-    scale.wider_has_mark(pow2(level), half, fine / 2)
     scale.wider_has_mark(pow2(level), half, other / 2)
     scale.scale_halves(half, fine)
     scale.scale_halves(half, then)
@@ -154,14 +149,10 @@ proof fn outlasts(
   level = Scale.for_capacity(capacity).bits - 1
   zeros = rounds(capacity, count) - 1
   pow2_is_shift(level)
-  scale.counts_bits(level, fine)
-  scale.counts_bits(level, other)
   scale.counts_bits(bits - 1, fine)
   scale.counts_bits(bits, fine)
   scale.counts_bits(bits, other)
   counts_zeros(fine, zeros)
-  counts_zeros(other, zeros)
-  pow2_grows(bits, level)
   outlasts_on(bits, zeros, capacity, fine, then, other, now)
 }
 
@@ -229,7 +220,6 @@ pub proof fn smaller_outlasts(
   claim is_held(capacity, now + 1, other)
 
   counts_zeros(fine, zeros + 1)
-  counts_zeros(then, zeros + 1)
   within_half_a_doubling(grid_bits(capacity, count), zeros, fine, 2 * other)
   within_half_a_doubling(grid_bits(capacity, count), zeros, then, now)
   outlasts(capacity, count, fine, then, other, now)
