@@ -9,13 +9,18 @@
   of the slots.
 
 ## Rules that must always hold
-1. Every item that I get back comes with the exact position at which I added it.
+1. Every item that I get back comes with the exact position at which I added it, even after I
+   save and restore the history.
 2. The same spacing, capacity and count always leave the same positions in the same slots, whatever
    the items were.
 3. A kept item never moves. Adding an item writes to one slot at most.
 4. The buffer never outgrows its capacity, and drops nothing until it's full.
 5. Under even spacing, no gap is more than 2 × count / capacity once the buffer is full.
 6. When I ask for the items nearest to a position, no nearer one is left out.
+7. Under recent and start spacing, no gap is over README.md's limit for its distance from the dense
+   end, and even a small buffer keeps at least half of its items in that half of the stream.
+8. Slots that I saved with one version mean the same in the next. Which position is in which slot is
+   a storage format, which slot_order.stet defines, and it mustn't change.
 
 ## Other rules
 - Under even and start spacing, the latest items are thinned first, so a gap is never narrower than
@@ -23,5 +28,3 @@
 - Under recent spacing, the first item is overwritten like any other.
 - `nearest` takes any Int as its position, even one before the start or past the end of the stream.
 - `Layout.position_in` returns none for a slot that's still empty or doesn't exist.
-- Which position is in which slot is a storage format, since users save slots. It mustn't change.
-  slot_order.stet defines it.

@@ -78,27 +78,38 @@ files in spacing/ explain the arithmetic.
 For every spacing, capacity and count:
 - Each reading is the very item that was pushed at its position. `readings` returns one for each
   filled slot, oldest first. That holds however often the history is saved, restored and pushed to
-  again, provided that the three fields come back as they were saved.
+  again.
 - The positions depend only on the spacing, the capacity and the count.
 - Each position goes in the slot that slot_order.stet defines. That file is the storage format, so
-  slots that were saved by one version can be read by the next for as long as it's left alone.
+  slots that one version saved can be read by the next for as long as it's left alone.
 - A push writes at most one slot and leaves the others as they were, so no item moves.
 - The buffer drops nothing until it's full, and never outgrows its capacity.
 - `:even` and `:start` keep the first item, and `:recent` keeps the newest.
 - Under `:even`, every gap in a full buffer is less than 2 × count / capacity.
-- Under `:recent` and `:start`, every gap in a full buffer keeps to the limit above.
+- Under `:recent` and `:start`, every gap in a full buffer keeps to the limit under Spacings: always
+  with 64 slots or more, and with fewer while the count is below capacity × 2^(capacity - 2).
 - `nearest` returns as many readings as were asked for, or all that there are, and leaves out none
   that's nearer.
-- `restore` accepts exactly the right number of slots, and keeps what it's given. It can't tell
-  whether they were written with that layout and count.
+- `restore` accepts exactly the right number of slots, and keeps what it's given.
 - No call panics, given arguments in their types' ranges and enough memory.
 
-The proofs about items are checked for histories of Text, and not for every type of item.
+Where the proofs stop:
+- Saving is up to you. The proofs suppose that `restore` gets the three fields as they were, and it
+  can't tell whether the slots were written with that layout and count.
+- The proofs about items are checked for histories of Text, and not for every type of item.
+- The gap limit is proved in the whole-number form in spacing/gap_limit.stet. That rounds the
+  logarithm down, so it's no looser than the formula above.
+
+## What's checked at run time
+A capacity, count or position that's outside its type's range, such as a capacity of 0, panics in
+the calling code.
 
 ## What's only tested
 - That slot_order.stet itself still gives the first version's order, at 28 capacities up to 2^48
-  and 40 counts up to the largest.
-- That `:recent` and `:start` favor their own end with few slots. At every capacity below 64, and a
-  selection of counts, at least half of the kept items are in the favored half of the stream. They're
-  in the favored quarter once the count is 16 × capacity, and the sixteenth at 256 × capacity.
+  and 40 counts up to the largest. Above 1,000 slots, the test samples them.
+- That `:recent` and `:start` favor their own end with few slots, even past the count where the gap
+  limit stops. At every capacity below 64 and a selection of counts up to the largest, at least half
+  of the kept items are in the favored half of the stream. They're in the favored quarter once the
+  count is 16 × capacity, and in the favored sixteenth at 256 × capacity.
 - That under `:even` and `:start`, no gap but the last is narrower than an earlier one.
+- The examples on this page of what's kept. The timings were measured once, and aren't tested.

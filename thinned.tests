@@ -10,6 +10,7 @@ fn positions(readings: [Reading<Text>]) -> List<Int> { readings.map(reading => r
 expect history_of(:even, 5, 0).readings() == []
 expect positions(history_of(:even, 5, 3).readings()) == [0, 1, 2]
 expect positions(history_of(:even, 5, 17).readings()) == [0, 4, 8, 12, 16]
+expect positions(history_of(:even, 8, 1000).readings()) == [0, 128, 256, 384, 512, 640, 768, 896]
 expect positions(history_of(:start, 8, 1000).readings()) == [0, 4, 8, 16, 32, 64, 128, 512]
 
 expect positions(history_of(:recent, 8, 1000).readings())
