@@ -1,0 +1,50 @@
+// How much memory the package's values hold on to. The claims only count slots, and can't see a
+// list's spare room, so these tests ask the runtime.
+import runtime
+import tasks
+import thinned { History, Layout }
+
+// An item is large, so that the allocator's own few bytes don't add up to one.
+const item_size = 4096
+
+type Item = [u8; item_size]
+
+fn blank() -> Item { [0; item_size] }
+
+fn memory_left() -> Int { runtime.read(:memory_left) else panic("a limit is set") }
+
+// How many bytes are held by the value that `make` returns.
+fn bytes_held<T: Owned>(make: concurrent fn() -> T) -> Int {
+  tasks.isolated(limits: tasks.Limits { memory: 1 << 30 }, () => {
+    var made: T? = make()
+    before = memory_left()
+    _ = made.take()
+    memory_left() - before
+  })
+}
+
+fn pushed_to(take history: History<Item>, how_many: Int) -> History<Item> {
+  for _ in 0..how_many {
+    history.push(blank()) catch _ { panic("the count is small") }
+  }
+
+  history
+}
+
+fn restored(layout: Layout, count: Int, take slots: List<Item>) -> History<Item> {
+  History<Item>.restore(layout, count, slots) catch _ { panic("the slots fit the count") }
+}
+
+test "a history that's restored just before it's full has room for its capacity, and no more" {
+  layout = Layout { spacing: :even, capacity: 300 }
+  expect bytes_held(() => restored(layout, 299, List.filled(299, blank()))) / item_size == 300
+}
+
+test "a copy of a new history fills up to its capacity, and no more" {
+  held = bytes_held(() => {
+    original = History<Item>.new(:even, 257)
+    pushed_to(copy original, 1000)
+  })
+
+  expect held / item_size == 257
+}
