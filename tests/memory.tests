@@ -2,7 +2,7 @@
 // list's spare room, so these tests ask the runtime.
 import runtime
 import tasks
-import thinned { History, Layout }
+import thinned { History, Layout, Spacing }
 
 // An item is large, so that the allocator's own few bytes don't add up to one.
 const item_size = 4096
@@ -47,4 +47,40 @@ test "a copy of a new history fills up to its capacity, and no more" {
   })
 
   expect held / item_size == 257
+}
+
+// A restart reads its slots into a list of its own, which may have any amount of spare room.
+type Step = push(u8) | duplicate | restart(u8)
+type Steps = List<Step> where it.size <= 6
+type SmallCapacity = Int where 1 <= it <= 300
+
+fn after(steps: [Step], layout: Layout) -> History<Item> {
+  var history = History<Item>.new(layout.spacing, layout.capacity)
+  for step in steps {
+    history = match step {
+      :push(how_many) => pushed_to(history, Int(how_many))
+      :duplicate => List.filled(2, history).remove(0)
+      :restart(spare) => {
+        var slots = copy history.slots
+        slots.reserve_exact(Int(spare))
+        restored(layout, history.count, slots)
+      }
+    }
+  }
+
+  history
+}
+
+test "whatever is done to a history, it has room for exactly its capacity" (
+  spacing: Spacing,
+  capacity: SmallCapacity,
+  steps: Steps,
+) {
+  for done in 0..=steps.size {
+    room = bytes_held(() => after(steps[..done], Layout { spacing, capacity })) / item_size
+
+    // A copy starts with room for just the items that it has.
+    is_copy = steps[..done].filter(step => step != :push(0)).last() == :duplicate
+    expect if is_copy { room <= capacity } else { room == capacity }
+  }
 }
