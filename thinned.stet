@@ -48,7 +48,7 @@ pub fn History.new(spacing: Spacing, capacity: Capacity) -> History<T> {
   claim result.layout == Layout { spacing, capacity } and result.count == 0
 
   var slots = List<T>()
-  slots.reserve(capacity)
+  make_room(edit slots, capacity)
   History { layout: Layout { spacing, capacity }, count: 0, slots }
 }
 
@@ -63,7 +63,10 @@ pub fn History.restore(layout: Layout, count: Count, take slots: List<T>) -> His
 
   expected = min(layout.capacity, count)
   if slots.size != expected { fail WrongSlotCount { expected, found: slots.size } }
-  slots.reserve(layout.capacity - slots.size)
+
+  // The caller's list may have more room than the history will ever use.
+  slots.shrink_to_fit()
+  make_room(edit slots, layout.capacity)
   History { layout, count, slots }
 }
 
@@ -86,7 +89,13 @@ pub fn History.push(edit self, take item: T) fails TooLong {
 
   position = Position.of(@count) else fail TooLong {}
   if @layout.slot_for(position) is some(slot) {
-    if slot == @slots.size { @slots.push(item) } else { @slots[slot] = item }
+    if slot == @slots.size {
+      // A copy of a history has no room set aside.
+      make_room(edit @slots, @layout.capacity)
+      @slots.push(item)
+    } else {
+      @slots[slot] = item
+    }
   }
 
   @count += 1
@@ -111,4 +120,10 @@ fn History.readings_at<T: Owned + Copy>(self, places: [Place]) -> List<Reading<T
   proved require every place in places { place.slot < @slots.size }
 
   places.map(place => Reading { position: place.position, item: @slots[place.slot] })
+}
+
+// Sets aside the memory for all of the slots. A list that's left to grow, even by `reserve`, can
+// take twice as much.
+fn make_room<T: Owned>(edit slots: List<T>, capacity: Capacity) {
+  slots.reserve_exact(capacity - slots.size)
 }
