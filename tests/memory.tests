@@ -84,3 +84,7 @@ test "whatever is done to a history, it has room for exactly its capacity" (
     expect if is_copy { room <= capacity } else { room == capacity }
   }
 }
+
+test "the nearest place in a large layout doesn't hold on to all the others" {
+  expect bytes_held(() => Layout { spacing: :even, capacity: 100_000 }.nearest(7, 500_000)) < 1000
+}
