@@ -2,7 +2,7 @@
 // list's spare room, so these tests ask the runtime.
 import runtime
 import tasks
-import thinned { History, Layout, Spacing }
+import thinned { Count, History, Layout, Spacing }
 
 // An item is large, so that the allocator's own few bytes don't add up to one.
 const item_size = 4096
@@ -88,3 +88,26 @@ test "whatever is done to a history, it has room for exactly its capacity" (
 test "the nearest place in a large layout doesn't hold on to all the others" {
   expect bytes_held(() => Layout { spacing: :even, capacity: 100_000 }.nearest(7, 500_000)) < 1000
 }
+
+type LargerCapacity = Int where 1 <= it <= 3000
+
+test "an answer holds memory only in proportion to its own size" (
+  spacing: Spacing,
+  capacity: LargerCapacity,
+  count: Count,
+  position: Int,
+  how_many: u8,
+) {
+  layout = Layout { spacing, capacity }
+  kept = min(capacity, count)
+  nearest = min(kept, how_many)
+  history = History<Int>.restore(layout, count, List.filled(kept, 0))
+  expect fits(kept, bytes_held(() => layout.places(count)))
+  expect fits(kept, bytes_held(() => history.readings()))
+  expect fits(nearest, bytes_held(() => layout.nearest(position, count, how_many)))
+  expect fits(nearest, bytes_held(() => history.nearest(position, how_many)))
+}
+
+// A place or a reading of an Int takes 16 bytes, and a list that has grown may have room for as
+// many again. The rest is for the allocator's own use.
+fn fits(size: Int, bytes: Int) -> Bool { bytes <= 2 * 16 * size + 1000 }
