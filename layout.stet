@@ -126,6 +126,7 @@ pub fn Layout.nearest(self, position: Int, count: Count, how_many: Count = 1) ->
   var places = @places(count)
   places.sort_by_int(place => (place.position - target).abs())
   places.truncate(how_many)
+  places.shrink_to_fit()
   places
 }
 
