@@ -1,6 +1,7 @@
 #!/bin/sh
-# Adds the package to a new program that must not panic, and expects that program to be proved. A
-# program in this folder wouldn't do, since less is known in a user's proof than in the package's.
+# Adds the package to a new program that makes every call, and must neither panic nor loop forever,
+# and expects that program to be proved. A program in this folder wouldn't do, since a user's proof
+# knows less than the package's own. For one thing, a guard can't rely on a `proved require` there.
 set -eu
 
 package=$PWD
@@ -14,13 +15,32 @@ stet add "$package" me/thinned
 
 cat > src/main.stet <<'END'
 must not panic
+must terminate
 
-import me/thinned { History }
+import me/thinned { Count, History, Layout, Spacing }
+
+data Sample { celsius: F64, sensor: Text }
+
+fn use_history<T: Owned + Copy>(spacing: Spacing, item: T) -> Text {
+  var history = History<T>.new(spacing, 3)
+  history.push(item)
+  restored = History<T>.restore(history.layout, history.count, history.slots)
+  "{restored.readings().size} {restored.nearest(5).size}"
+}
+
+fn use_layout(layout: Layout, count: Count) -> Text {
+  slot = layout.slot_for(count / 2) else 0
+  position = layout.position_in(slot, count) else 0
+  "{layout.places(count).size} {layout.nearest(position, count).size}"
+}
 
 fn main() {
-  var history = History<Text>.new(:even, 3)
-  history.push("a")
-  Console.print("{history.readings().size}")
+  for spacing in Spacing.all {
+    Console.print(use_history<Text>(spacing, "a"))
+    Console.print(use_history<F64>(spacing, 20.5))
+    Console.print(use_history(spacing, Sample { celsius: 20.5, sensor: "attic" }))
+    Console.print(use_layout(Layout { spacing, capacity: 5 }, Env.args().size))
+  }
 }
 END
 
