@@ -116,9 +116,8 @@ pub fn History.nearest<T: Owned + Copy>(
   @readings_at(@layout.nearest(position, @count, how_many))
 }
 
-fn History.readings_at<T: Owned + Copy>(self, places: [Place]) -> List<Reading<T>> {
-  proved require every place in places { place.slot < @slots.size }
-
+// It's inline so that the index is proved in each caller, which knows that the slots are in use.
+inline fn History.readings_at<T: Owned + Copy>(self, places: [Place]) -> List<Reading<T>> {
   places.map(place => Reading { position: place.position, item: @slots[place.slot] })
 }
 

@@ -44,9 +44,10 @@ pub fn Scale.rank(self, position: Position) -> Position {
 
 // The mark that has this rank.
 pub fn Scale.mark(self, rank: Position) -> Position {
-  proved require mark_of(@marks_per_doubling(), rank) < Int.max_value()
+  require rank <= @rank(Int.max_value() - 1)
   claim result == mark_of(@marks_per_doubling(), rank)
 
+  proof ranks_keep_order(@marks_per_doubling(), rank, Int.max_value() - 1)
   proof mark_is_shifted(@marks_per_doubling(), rank)
   width = @marks_per_doubling()
   shift = max(0, rank / width - 1)

@@ -39,6 +39,7 @@ pub fn position_in(capacity: Capacity, count: Count, slot: Slot) -> Position {
   rank = even.position_in(capacity, marks.rank(count - 1) + 1, slot)
   spec width = marks.marks_per_doubling()
   proof scale.ranks_keep_order(width, rank, count - 1)
+  proof scale.ranks_keep_order(width, rank, Int.max_value() - 1)
   proof scale.mark_has_its_rank(width, rank)
   prove every later in scale.mark_of(width, rank) + 1..count {
     if scale.is_mark(width, later) {
