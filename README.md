@@ -96,7 +96,8 @@ For every spacing, capacity and count:
 Where the proofs stop:
 - Saving is up to you. The proofs suppose that `restore` gets the three fields as they were, and it
   can't tell whether the slots were written with that layout and count.
-- The proofs about items are checked for histories of Text, and not for every type of item.
+- The proofs about items are checked for histories of Text, Int, F64 and one record, and not for
+  every type of item.
 - The gap limit is proved in the whole-number form in spacing/gap_limit.stet. That rounds the
   logarithm down, so it's no looser than the formula above.
 

@@ -6,16 +6,16 @@ import ./thinned { Capacity, Count, History, Reading, Spacing }
 
 // Whatever the stream, and however often the history is saved and restored along the way, each
 // reading is the very item that arrived at its position.
-pub fn readings_of(
+pub fn readings_of<T: Owned + Copy>(
   spacing: Spacing,
   capacity: Capacity,
-  stream: [Text],
+  stream: [T],
   restarts: [Count],
-) -> List<Reading<Text>> {
+) -> List<Reading<T>> {
   claim terminates
   claim succeeds and result.size == min(capacity, stream.size)
   claim succeeds and every reading in result {
-    reading.position < stream.size and reading.item == stream[reading.position]
+    reading.position < stream.size and identical(reading.item, stream[reading.position])
   }
 
   claim succeeds and every i in 1..result.size { result[i - 1].position < result[i].position }
@@ -50,7 +50,7 @@ pub fn readings_of(
 }
 
 // Recent spacing keeps the newest item, and the others keep the first.
-pub proof fn favored_item_is_kept(history: History<Text>) {
+pub proof fn favored_item_is_kept<T: Owned + Copy>(history: History<T>) {
   require history.count > 0
 
   spec favored = if history.layout.spacing == :recent { history.count - 1 } else { 0 }
@@ -64,25 +64,25 @@ pub proof fn favored_item_is_kept(history: History<Text>) {
 }
 
 // The positions don't depend on what the items are.
-pub proof fn same_count_same_positions(a: History<Text>, b: History<Text>) {
+pub proof fn same_count_same_positions<T: Owned + Copy>(a: History<T>, b: History<T>) {
   require a.layout == b.layout, a.count == b.count
   claim a.readings().map(reading => reading.position)
     == b.readings().map(reading => reading.position)
 }
 
 // The nearest readings are exact too, and come nearest first.
-pub fn nearest_of(
+pub fn nearest_of<T: Owned + Copy>(
   spacing: Spacing,
   capacity: Capacity,
-  stream: [Text],
+  stream: [T],
   restarts: [Count],
   target: Int,
   how_many: Count,
-) -> List<Reading<Text>> {
+) -> List<Reading<T>> {
   claim terminates
   claim succeeds and result.size == min(how_many, min(capacity, stream.size))
   claim succeeds and every reading in result {
-    reading.position < stream.size and reading.item == stream[reading.position]
+    reading.position < stream.size and identical(reading.item, stream[reading.position])
   }
 
   claim succeeds and every i in 1..result.size {
@@ -93,7 +93,11 @@ pub fn nearest_of(
 }
 
 // Of all the readings, none that `nearest` leaves out is nearer than one that it returns.
-pub proof fn nearest_skips_none(history: History<Text>, target: Int, how_many: Count) {
+pub proof fn nearest_skips_none<T: Owned + Copy>(
+  history: History<T>,
+  target: Int,
+  how_many: Count,
+) {
   spec found = history.nearest(target, how_many)
   claim every other in history.readings() {
     (any reading in found { reading.position == other.position })
@@ -102,23 +106,44 @@ pub proof fn nearest_skips_none(history: History<Text>, target: Int, how_many: C
 }
 
 // A history's own fields are always accepted, and give back the same history.
-pub fn saved_and_restored(history: History<Text>) -> History<Text> {
+pub fn saved_and_restored<T: Owned + Copy>(history: History<T>) -> History<T> {
   claim succeeds and identical(result, history)
 
-  History<Text>.restore(history.layout, history.count, copy history.slots)
+  History<T>.restore(history.layout, history.count, copy history.slots)
+}
+
+// A generic law is proved for the types that it's called with, so this calls them all with text,
+// numbers and a record. A float may be NaN, which is why the laws say `identical` and not `==`.
+pub fn laws_for_items(texts: [Text], counts: [Int], floats: [F64], samples: [Sample]) {
+  laws_for(texts)
+  laws_for(counts)
+  laws_for(floats)
+  laws_for(samples)
+}
+
+pub data Sample { celsius: F64, sensor: Text, flags: List<u8> }
+
+// The laws are proved for all arguments, so it doesn't matter which are passed here.
+fn laws_for<T: Owned + Copy>(stream: [T]) {
+  _ = readings_of(:even, 1, stream, [])
+  _ = nearest_of(:even, 1, stream, [], 0, 1)
+  history = history_of(:even, 1, stream, [])
+  proof if history.count > 0 { favored_item_is_kept(history) }
+  proof same_count_same_positions(history, history)
+  proof nearest_skips_none(history, 0, 1)
 }
 
 // Pushes the whole stream, and restarts at each count that's among the `restarts`.
-fn history_of(
+fn history_of<T: Owned + Copy>(
   spacing: Spacing,
   capacity: Capacity,
-  stream: [Text],
+  stream: [T],
   restarts: [Count],
-) -> History<Text> {
+) -> History<T> {
   claim succeeds and result.count == stream.size and is_record_of(result, stream)
   claim succeeds and result.layout.spacing == spacing and result.layout.capacity == capacity
 
-  var history = History<Text>.new(spacing, capacity)
+  var history = History<T>.new(spacing, capacity)
   for at, item in stream {
     invariant history.count == at and is_record_of(history, stream)
 
@@ -130,11 +155,11 @@ fn history_of(
 }
 
 // Each slot has the last item of the stream so far that was written to it.
-spec fn is_record_of(history: History<Text>, stream: [Text]) -> Bool {
+spec fn is_record_of<T: Owned + Copy>(history: History<T>, stream: [T]) -> Bool {
   history.count <= stream.size and every slot in 0..history.slots.size {
     every position in 0..history.count {
       if history.layout.is_last_write(position, slot, history.count) {
-        history.slots[slot] == stream[position]
+        identical(history.slots[slot], stream[position])
       }
     }
   }
