@@ -43,3 +43,24 @@ pub proof fn has_enough_slots(capacity: Int, count: Int) {
 
   doublings_are_below(capacity, count, if capacity >= 64 { 62 } else { capacity - 2 })
 }
+
+// The proofs of the limit would all go through if `allows` or `applies` were made looser, so these
+// two tie them to README.md's numbers. After a whole number of doublings, nothing is rounded.
+pub proof fn allows_matches_readme(capacity: Int, doublings: Int, gap: Int, distance: Int) {
+  require capacity >= 1, doublings >= 0
+  claim half_doublings(capacity, capacity * pow2(doublings)) == 2 * doublings
+  claim allows(capacity, capacity * pow2(doublings), gap, distance)
+    == (gap * capacity <= 4 * (doublings + 2) * max(capacity, distance))
+
+  decreases doublings
+
+  if doublings > 0 {
+    allows_matches_readme(capacity, doublings - 1, gap, distance)
+  }
+}
+
+pub proof fn applies_matches_readme(capacity: Int, count: Int) {
+  claim if 64 <= capacity <= count { applies(capacity, count) }
+  claim applies(32, count) == (32 <= count < 34_359_738_368)
+  claim applies(16, count) == (16 <= count < 262_144)
+}
