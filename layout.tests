@@ -147,6 +147,20 @@ test "a small buffer keeps at least half of its items near its favored end" {
   }
 }
 
+// The gap limit says little about a short run. Even spacing keeps to it up to 16 × capacity, which
+// for 256 slots is over an hour at one item a second.
+test "a large buffer favors its end too, even early in the stream" {
+  layout = Layout { spacing: each(:recent, :start), capacity: each(64..=300) }
+  for count in layout.capacity..=17 * layout.capacity by 1 + layout.capacity / 4 {
+    kept = distances(layout, count, layout.spacing)
+    in_half = kept.count(distance => distance <= (count - 1) / 2)
+    in_quarter = kept.count(distance => distance <= (count - 1) / 4)
+    expect 2 * in_half >= layout.capacity
+    if count >= 4 * layout.capacity { expect 4 * in_half >= 3 * layout.capacity }
+    if count >= 16 * layout.capacity { expect 2 * in_quarter >= layout.capacity }
+  }
+}
+
 test "no part of a small buffer is farther from its favored end than under even spacing" {
   layout = Layout { spacing: each(:recent, :start), capacity: each(1..64) }
   for count in telling_counts(layout.capacity) {
