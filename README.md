@@ -68,7 +68,9 @@ fn main() {
 ```
 
 Its `places(count)` and `nearest(position, count, how_many)` return positions with their slots. Save
-a slot and the count together, since a slot that's ahead of its count is given the wrong position.
+a slot and the count together, since a slot that's ahead of its count or behind it is given the
+wrong position. If you can't, write the slot and then the count. After a crash, only the slot
+`slot_for(count)` is then in doubt, so skip it until the next item has overwritten it.
 
 A push takes a few nanoseconds, or about 20 under `:recent`. `readings` and `nearest` each work out
 every slot's position, which takes under 0.1 ms for 256 slots, and about 0.1 s for a million. The

@@ -181,3 +181,22 @@ test "after a decade at one item a second, 256 slots keep every 8th item at the 
   nearest = distances(layout, 315_360_001, layout.spacing)
   for distance in 0..256 by 8 { expect nearest.has(distance) }
 }
+
+test "nearest gives each place with its slot, and just one unless more are asked for" {
+  layout = Layout { spacing: :even, capacity: 5 }
+  expect layout.nearest(11, 17) == [Place { position: 12, slot: 3 }]
+  expect layout.nearest(6, 17, 2).map(place => (place.position, place.slot)) == [(4, 4), (8, 1)]
+}
+
+// Each item names its own position. The power fails after each write, before the count is saved.
+test "if a write's count is lost, only the next item's slot is in doubt" {
+  layout = Layout { spacing: each(Spacing.all), capacity: each(1, 5, 64) }
+  var flash = Map<Int, Int>()
+  for count in 0..1000 {
+    in_doubt = layout.slot_for(count)
+    if in_doubt is some(slot) { flash[slot] = count }
+    for place in layout.places(count) {
+      expect (flash.get(place.slot) == place.position) == (in_doubt != place.slot)
+    }
+  }
+}
