@@ -47,6 +47,7 @@ pub fn slot_of(capacity: Capacity, position: Position) -> Slot {
 // successor has more trailing zeros than the last.
 pub fn position_in(capacity: Capacity, count: Count, slot: Slot) -> Position {
   require slot < capacity, slot < count
+  claim terminates
   claim is_held(capacity, count, result) and folded(capacity, result) == slot
   claim if slot == 0 { result == 0 }
   claim every later in result + 1..count { slot_for(capacity, later) != some(slot) } by {
