@@ -50,6 +50,9 @@ kept position to the next or to an end of the stream, has these limits:
 | `layout`, `count`, `slots` | These fields are its whole state. Save them to survive a restart. |
 | `restore(layout, count, slots)` | Rebuilds a history, or fails with `WrongSlotCount`. |
 
+A history sets aside memory for exactly its capacity, in `new` and in `restore`. If there isn't that
+much, the program ends, so check a capacity that you've read from a file before you pass it on.
+
 If the items live somewhere else, such as in flash or in files, or are too large to copy, use a
 `Layout`. It only does the arithmetic.
 
@@ -85,7 +88,7 @@ For every spacing, capacity and count:
 - Each position goes in the slot that slot_order.stet defines. That file is the storage format, so
   slots that one version saved can be read by the next for as long as it's left alone.
 - A push writes at most one slot and leaves the others as they were, so no item moves.
-- The buffer drops nothing until it's full, and never outgrows its capacity.
+- The buffer drops nothing until it's full, and never has more items than its capacity.
 - `:even` and `:start` keep the first item, and `:recent` keeps the newest.
 - Under `:even`, every gap in a full buffer is less than 2 × count / capacity.
 - Under `:recent` and `:start`, every gap in a full buffer keeps to the limit under Spacings: always
@@ -114,5 +117,11 @@ the calling code.
   limit stops. At every capacity below 64 and a selection of counts up to the largest, at least half
   of the kept items are in the favored half of the stream. They're in the favored quarter once the
   count is 16 × capacity, and in the favored sixteenth at 256 × capacity.
+- That they do so with 64 to 300 slots early in the stream, where the gap limit is so loose that
+  even spacing would meet it. At a selection of counts up to 17 × capacity, at least half of the
+  kept items are in the favored half, and three quarters once the count is 4 × capacity.
 - That under `:even` and `:start`, no gap but the last is narrower than an earlier one.
+- That a history has memory for exactly its capacity, even after it's restored, and a copy for no
+  more than that. A list that a call returns takes memory in proportion to its own size.
+- That a program which says `must not panic` and `must terminate` can make every call.
 - The examples on this page of what's kept. The timings were measured once, and aren't tested.
