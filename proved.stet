@@ -128,9 +128,9 @@ fn laws_for<T: Owned + Copy>(stream: [T]) {
   _ = readings_of(:even, 1, stream, [])
   _ = nearest_of(:even, 1, stream, [], 0, 1)
   history = history_of(:even, 1, stream, [])
-  proof if history.count > 0 { favored_item_is_kept(history) }
-  proof same_count_same_positions(history, history)
-  proof nearest_skips_none(history, 0, 1)
+  proof if history.count > 0 { favored_item_is_kept(history) }  // Each step names a law for T.
+  proof same_count_same_positions(history, history)  // Without this, it's only proved for Int.
+  proof nearest_skips_none(history, 0, 1)  // And so is this.
 }
 
 // Pushes the whole stream, and restarts at each count that's among the `restarts`.
