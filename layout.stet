@@ -39,6 +39,19 @@ pub fn Layout.slot_for(self, position: Position) -> Slot? {
   }
 }
 
+// The next position that will be written to a slot once `count` items have arrived, which may be
+// the count itself. It's none if no position ever will be.
+pub fn Layout.next_kept(self, count: Count) -> Position? {
+  claim if result is some(next) { next >= count and @slot_for(next) is not none }
+  claim every position in count..(result else Int.max_value()) { @slot_for(position) is none }
+
+  match @spacing {
+    :even => even.next_kept(@capacity, count)
+    :recent => Position.of(count)
+    :start => start.next_kept(@capacity, count)
+  }
+}
+
 // The position of the item that's in a slot after `count` items, or none if the slot is still
 // empty or doesn't exist.
 pub fn Layout.position_in(self, slot: Int, count: Count) -> Position? {

@@ -200,3 +200,53 @@ test "if a write's count is lost, only the next item's slot is in doubt" {
     }
   }
 }
+
+fn next_kept(spacing: Spacing, capacity: Capacity, count: Count) -> Position? {
+  Layout { spacing, capacity }.next_kept(count)
+}
+
+test next_kept {
+  :even, 5, 3      => 3
+  :even, 5, 5      => 6
+  :even, 5, 16     => 16
+  :even, 5, 17     => 24
+  :even, 8, 1000   => 1024
+  :start, 8, 1000  => 2048
+  :recent, 8, 1000 => 1000
+  :even, 1, 0      => 0
+  :even, 1, 1      => none
+  :start, 1, 1     => none
+}
+
+test "the next kept position is the first that has a slot" {
+  layout = Layout { spacing: each(Spacing.all), capacity: each(1..=40) }
+  var expected: Position? = none
+  for count in reverse 0..5000 {
+    if layout.slot_for(count) is not none { expected = count }
+    if expected is not none { expect layout.next_kept(count) == expected }
+  }
+}
+
+test "no slot changes before the next kept position, however far off it is" (
+  spacing: Spacing,
+  capacity: SmallCapacity,
+  count: Count,
+) {
+  layout = Layout { spacing, capacity }
+  next = layout.next_kept(count)
+  if next is some(position) {
+    expect position >= count and layout.slot_for(position) is not none
+  }
+
+  expect layout.places(next else Int.max_value()) == layout.places(count)
+}
+
+test "there's no next kept position past the last that can be counted" {
+  layout = Layout { spacing: each(Spacing.all), capacity: each(1, 2, 5, 256, 1 << 48) }
+  last = Int.max_value() - 1
+  expect layout.next_kept(last + 1) is none
+  expect layout.next_kept(last) == if layout.spacing == :recent { some(last) } else { none }
+}
+
+expect next_kept(:even, 2, (1 << 61) + 1) == 1 << 62
+expect next_kept(:even, 2, (1 << 62) + 1) is none

@@ -27,6 +27,21 @@ pub fn slot_for(capacity: Capacity, position: Position) -> Slot? {
   if holds(capacity, position + 1, position) { slot_of(capacity, position) } else { none }
 }
 
+// The first position from `count` on that's kept. It's the count rounded up to a multiple of the
+// least power of two that leaves a quotient below the capacity.
+pub fn next_kept(capacity: Capacity, count: Count) -> Position? {
+  claim if result is some(next) { next >= count and slot_for(capacity, next) is not none }
+  claim every position in count..(result else Int.max_value()) {
+    slot_for(capacity, position) is none
+  }
+
+  if count == 0 { return 0 }
+  if capacity == 1 { return none }
+  shift = ((count - 1) / (capacity - 1)).bit_width()
+  next = i128(((count - 1) >> shift) + 1) << shift
+  if next < Int.max_value() { Int(next) } else { none }
+}
+
 // Whether the position is in the buffer after `count` items.
 pub fn holds(capacity: Capacity, count: Count, position: Position) -> Bool {
   claim result == is_held(capacity, count, position)

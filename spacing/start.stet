@@ -18,6 +18,19 @@ pub fn slot_for(capacity: Capacity, position: Position) -> Slot? {
   if marks.has_mark(position) { even.slot_for(capacity, marks.rank(position)) } else { none }
 }
 
+// The first position from `count` on that's kept.
+pub fn next_kept(capacity: Capacity, count: Count) -> Position? {
+  claim if result is some(next) { next >= count and slot_for(capacity, next) is not none }
+  claim every position in count..(result else Int.max_value()) {
+    slot_for(capacity, position) is none
+  }
+
+  if count == 0 { return 0 }
+  marks = Scale.for_capacity(capacity)
+  rank = try even.next_kept(capacity, marks.rank(count - 1) + 1)
+  if rank <= marks.rank(Int.max_value() - 1) { marks.mark(rank) } else { none }
+}
+
 // Whether the position is in the buffer after `count` items.
 pub fn holds(capacity: Capacity, count: Count, position: Position) -> Bool {
   claim result == is_held(capacity, count, position)
