@@ -119,6 +119,38 @@ pub fn Layout.places(self, count: Count) -> List<Place> {
   places
 }
 
+// The slots that are written to as the count goes from `before` to `after`, each with the last
+// position that goes in it, oldest first. If those items were missed, these slots are now blank.
+pub fn Layout.places_between(self, before: Count, after: Count) -> List<Place> {
+  claim every place in result {
+    place.position >= before and @position_in(place.slot, after) == some(place.position)
+  }
+
+  claim every slot in 0..@capacity {
+    if @position_in(slot, after) is some(position) and position >= before {
+      any place in result { place.slot == slot }
+    }
+  }
+
+  claim every i in 0..result.size {
+    every j in 0..i { result[j].position < result[i].position }
+  }
+
+  // It looks at each slot or at each position, whichever there are fewer of.
+  if after - before > @capacity {
+    return @places(after).filter(place => place.position >= before)
+  }
+
+  var places = List<Place>()
+  for position in before..after {
+    if @slot_for(position) is some(slot) and @position_in(slot, after) == some(position) {
+      places.push(Place { position, slot })
+    }
+  }
+
+  places
+}
+
 // The `how_many` places nearest to a position, or all of them if there are fewer. The nearest
 // comes first, and of two that are equally near, the older. The position may be outside the stream.
 pub fn Layout.nearest(self, position: Int, count: Count, how_many: Count = 1) -> List<Place> {

@@ -250,3 +250,50 @@ test "there's no next kept position past the last that can be counted" {
 
 expect next_kept(:even, 2, (1 << 61) + 1) == 1 << 62
 expect next_kept(:even, 2, (1 << 62) + 1) is none
+
+test "an outage blanks each slot once, oldest position first" {
+  layout = Layout { spacing: :recent, capacity: 8 }
+  expect layout.places_between(990, 1000).map(place => (place.slot, place.position))
+    == [(1, 992), (4, 996), (0, 999)]
+
+  expect layout.places_between(1000, each(1000, 990, 0)) == []
+  expect layout.places_between(Int.max_value(), 0) == []
+}
+
+test "an outage blanks the slots that its items would have been written to" {
+  layout = Layout { spacing: each(Spacing.all), capacity: each(1, 2, 3, 5, 8, 17) }
+  for before in 0..70 {
+    var blanked = List<Place>()
+    for position in before..before + 70 {
+      if layout.slot_for(position) is some(slot) {
+        blanked.retain(place => place.slot != slot)
+        blanked.push(Place { position, slot })
+      }
+
+      expect layout.places_between(before, position + 1) == blanked
+    }
+  }
+}
+
+test "an outage at any count blanks the places that are new since it began" (
+  spacing: Spacing,
+  capacity: SmallCapacity,
+  after: Count,
+  any_count: Count,
+  length: u8,
+) {
+  layout = Layout { spacing, capacity }
+  for before in [min(any_count, after), max(after - length, 0)] {
+    earlier = layout.places(before)
+    expect layout.places_between(before, after)
+      == layout.places(after).filter(place => not earlier.has(place))
+  }
+}
+
+// Looking at each of these slots, or at each of these positions, would take days.
+test "an outage's slots are found quickly if either it or the buffer is small" {
+  spacing = each(Spacing.all)
+  huge = Layout { spacing, capacity: 1 << 48 }
+  expect huge.places_between(1 << 50, (1 << 50) + 3).first()?.position == 1 << 50
+  expect Layout { spacing, capacity: 256 }.places_between(0, Int.max_value()).size == 256
+}
