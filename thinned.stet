@@ -8,6 +8,8 @@ must not panic
 import ./layout as layouts
 import ./numbers
 
+part patchy
+
 pub type Capacity = numbers.Capacity
 pub type Count = numbers.Count
 pub type Position = numbers.Position
@@ -89,13 +91,7 @@ pub fn History.push(edit self, take item: T) fails TooLong {
 
   position = Position.of(@count) else fail TooLong {}
   if @layout.slot_for(position) is some(slot) {
-    if slot == @slots.size {
-      // A copy of a history has no room set aside.
-      make_room(edit @slots, @layout.capacity)
-      @slots.push(item)
-    } else {
-      @slots[slot] = item
-    }
+    write_slot(edit @slots, @layout.capacity, slot, item)
   }
 
   @count += 1
@@ -119,6 +115,18 @@ pub fn History.nearest<T: Owned + Copy>(
 // It's inline so that the index is proved in each caller, which knows that the slots are in use.
 inline fn History.readings_at<T: Owned + Copy>(self, places: [Place]) -> List<Reading<T>> {
   places.map(place => Reading { position: place.position, item: @slots[place.slot] })
+}
+
+// Overwrites a slot, or fills the first empty one. It's inline so that each caller proves the
+// index.
+inline fn write_slot<T: Owned>(edit slots: List<T>, capacity: Capacity, slot: Slot, take item: T) {
+  if slot == slots.size {
+    // A copy of a history has no room set aside.
+    make_room(edit slots, capacity)
+    slots.push(item)
+  } else {
+    slots[slot] = item
+  }
 }
 
 // Sets aside the memory for all of the slots. A list that's left to grow, even by `reserve`, can

@@ -1,0 +1,100 @@
+// A history that can miss items. It's a type of its own because a History's users read and save its
+// slots as plain items, which leaves no way to write a blank.
+part of thinned
+
+// `count` includes the items that were dropped or missed. `slots` is in the same order as a
+// History's, and has none for a blank, which is a kept position whose item was missed.
+pub type PatchyHistory<T: Owned> {
+  pub readonly layout: Layout,
+  pub readonly count: Count,
+  pub readonly slots: List<T?>,
+}
+  claim @slots.size == min(@layout.capacity, @count)
+
+// Makes an empty history, and sets aside the memory for all of its slots.
+pub fn PatchyHistory.new(spacing: Spacing, capacity: Capacity) -> PatchyHistory<T> {
+  claim result.layout == Layout { spacing, capacity } and result.count == 0
+
+  var slots = List<T?>()
+  make_room(edit slots, capacity)
+  PatchyHistory { layout: Layout { spacing, capacity }, count: 0, slots }
+}
+
+// Adds the stream's next item, which is either written to one slot or dropped.
+pub fn PatchyHistory.push(edit self, take item: T) fails TooLong {
+  claim fails == (old @count == Int.max_value())
+  claim if fails { identical(self, old self) }
+  claim if succeeds { @count == old @count + 1 and @layout == old @layout }
+
+  // The item goes in the slot that the layout gives, and every other slot stays as it was.
+  claim if succeeds {
+    every slot in 0..@slots.size {
+      if @layout.slot_for(old @count) == some(slot) {
+        identical(@slots[slot], some(old item))
+      } else {
+        slot < old @slots.size and identical(@slots[slot], (old @slots)[slot])
+      }
+    }
+  }
+
+  position = Position.of(@count) else fail TooLong {}
+  if @layout.slot_for(position) is some(slot) {
+    write_slot(edit @slots, @layout.capacity, slot, some(item))
+  }
+
+  @count += 1
+}
+
+// Counts the stream's next `how_many` items as missed. Each slot that one of them would have been
+// written to is left blank.
+pub fn PatchyHistory.miss(edit self, how_many: Count) fails TooLong {
+  claim fails == (old @count + how_many > Int.max_value())
+  claim if fails { identical(self, old self) }
+  claim if succeeds { @count == old @count + how_many and @layout == old @layout }
+
+  // A slot that now stands for a missed position is blank, and every other slot stays as it was.
+  claim if succeeds {
+    every slot in 0..@slots.size {
+      if @layout.position_in(slot, @count) is some(position) and position >= old @count {
+        @slots[slot] is none
+      } else {
+        slot < old @slots.size and identical(@slots[slot], (old @slots)[slot])
+      }
+    }
+  }
+
+  end = @count.checked_add(how_many) else fail TooLong {}
+
+  // Starting at the first kept position makes a sleep cost nothing, however large the buffer is.
+  first = @layout.next_kept(@count) else end
+
+  // It looks at each slot or at each position, whichever there are fewer of. The list that
+  // `places_between` makes would cost far more than a few pushes do.
+  if end - first > @layout.capacity {
+    for slot in 0..@layout.capacity {
+      if @layout.position_in(slot, end) is some(position) and position >= first {
+        write_slot(edit @slots, @layout.capacity, slot, none)
+      }
+    }
+  } else {
+    for position in first..end {
+      if @layout.slot_for(position) is some(slot) {
+        write_slot(edit @slots, @layout.capacity, slot, none)
+      }
+    }
+  }
+
+  @count = end
+}
+
+// Copies of all the kept items, oldest first. Blanks are left out.
+pub fn PatchyHistory.readings<T: Owned + Copy>(self) -> List<Reading<T>> {
+  @layout.places(@count).filter_map(place => {
+    @slots[place.slot].map(item => Reading { position: place.position, item })
+  })
+}
+
+// The kept positions whose items were missed, oldest first.
+pub fn PatchyHistory.missed(self) -> List<Position> {
+  @layout.places(@count).filter(place => @slots[place.slot] is none).map(place => place.position)
+}

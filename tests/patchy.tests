@@ -1,0 +1,171 @@
+import thinned { Capacity, Count, History, PatchyHistory, Reading, Spacing, TooLong }
+
+// Each item is its own position, so an item under the wrong position shows.
+fn push_next(edit history: PatchyHistory<Int>, how_many: Count) {
+  for _ in 0..how_many { history.push(history.count) }
+}
+
+fn pushed(spacing: Spacing, capacity: Capacity, how_many: Count) -> PatchyHistory<Int> {
+  var history = PatchyHistory<Int>.new(spacing, capacity)
+  push_next(edit history, how_many)
+  history
+}
+
+fn at(positions: [Int]) -> List<Reading<Int>> {
+  positions.map(position => Reading { position, item: position })
+}
+
+test "a missed position takes its slot, until a later item overwrites it" {
+  var history = pushed(:even, 5, 6)
+  history.miss(7)
+  push_next(edit history, 4)
+  expect history.count == 17
+  expect history.readings() == at([0, 4, 16]) and history.missed() == [8, 12]
+
+  push_next(edit history, 8)
+  expect history.readings() == at([0, 4, 16, 24]) and history.missed() == [8]
+}
+
+test "a buffer that isn't full yet has blanks too" {
+  var history = pushed(:even, 5, 0)
+  history.miss(2)
+  push_next(edit history, 1)
+  history.miss(0)
+  expect history.count == 3
+  expect history.readings() == at([2]) and history.missed() == [0, 1]
+}
+
+test "under recent spacing, an outage blanks the newest positions" {
+  var history = pushed(:recent, 8, 990)
+  history.miss(10)
+  expect history.readings() == at([512, 896, 960, 976, 984])
+  expect history.missed() == [992, 996, 999]
+}
+
+test "under start spacing, an outage leaves the first items, whole or in pieces" {
+  var history = pushed(:start, 8, 10)
+  piece = each(990, 1)
+  for _ in 0..990 / piece { history.miss(piece) }
+  expect history.readings() == at([0, 4, 8]) and history.missed() == [16, 32, 64, 128, 512]
+}
+
+test "a huge miss returns at once, and one that can't be counted changes nothing" {
+  (spacing, readings, blanks) = each((Spacing.even, at([0]), 255), (Spacing.recent, at([]), 256))
+  var history = pushed(spacing, 256, 1001)
+  history.miss(10.pow(18))
+  expect history.readings() == readings and history.missed().size == blanks
+
+  before = copy history
+  expect history.miss(Int.max_value()) fails TooLong {}
+  expect history == before
+}
+
+test "a miss can reach the largest count, and nothing can pass it" {
+  var history = pushed(each(Spacing.all), each(1, 5), 3)
+  expect history.miss(Int.max_value() - 2) fails TooLong {}
+  history.miss(Int.max_value() - 3)
+  expect history.count == Int.max_value()
+
+  before = copy history
+  history.miss(0)
+  expect history.miss(1) fails TooLong {}
+  expect history.push(0) fails TooLong {}
+  expect history == before
+}
+
+test "an item that is itself none isn't a blank" {
+  var history = PatchyHistory<Int?>.new(:even, 5)
+  history.push(none)
+  history.miss(1)
+  expect history.readings() == [Reading<Int?> { position: 0, item: none }]
+  expect history.missed() == [1]
+}
+
+type Step = push(u8) | miss(u8)
+type Steps = List<Step> where it.size <= 20
+type SmallCapacity = Int where 1 <= it <= 300
+
+test "the readings are those of a history that got every item, less the missed ones" (
+  spacing: Spacing,
+  capacity: SmallCapacity,
+  steps: Steps,
+) {
+  var history = PatchyHistory<Int>.new(spacing, capacity)
+  var whole = History<Int>.new(spacing, capacity), missed = Set<Int>()
+  for step in steps {
+    match step {
+      :push(how_many) => push_next(edit history, Int(how_many))
+      :miss(how_many) => {
+        for position in history.count..history.count + how_many { missed.add(position) }
+        history.miss(Int(how_many))
+      }
+    }
+
+    while whole.count < history.count { whole.push(whole.count) }
+    kept = whole.readings()
+    expect history.readings() == kept.filter(reading => not missed.has(reading.position))
+    expect history.missed() == kept.map(reading => reading.position).filter(p => missed.has(p))
+  }
+}
+
+test "a miss of any length leaves what missing one item at a time does" {
+  before = pushed(each(Spacing.all), each(1, 2, 3, 8, 13), each(0..40))
+  var singly = copy before
+  for how_many in 1..100 {
+    singly.miss(1)
+    var at_once = copy before
+    at_once.miss(how_many)
+    expect at_once == singly
+  }
+}
+
+test "a long miss leaves what its pieces do, at any count" (
+  spacing: Spacing,
+  capacity: SmallCapacity,
+  counts: (Count, Count, Count),
+) {
+  [start, middle, end] = [counts.0, counts.1, counts.2].sorted() else panic("there are three")
+  var whole = pushed(spacing, capacity, 0)
+  whole.miss(max(start - 500, 0))
+  push_next(edit whole, start - whole.count)
+
+  var pieces = copy whole
+  whole.miss(end - start)
+  pieces.miss(middle - start)
+  pieces.miss(end - middle)
+  expect pieces == whole
+}
+
+// Pushes only the items that will be kept, until the count is `end`, and returns how many it
+// pushed.
+fn sleep_until(edit history: PatchyHistory<Int>, end: Count) -> Int {
+  var pushes = 0
+  while history.layout.next_kept(history.count) is some(position) and position < end {
+    history.miss(position - history.count)
+    history.push(position)
+    pushes += 1
+  }
+
+  history.miss(end - history.count)
+  pushes
+}
+
+test "a logger that sleeps for a decade wakes 2,839 times" {
+  var history = pushed(:even, 256, 0)
+  expect sleep_until(edit history, 315_360_000) == 2839
+  expect history.readings().size == 256 and history.missed() == []
+  expect history.readings().last()?.position == 314_572_800
+}
+
+test "a logger that sleeps ends like one that pushed every item" {
+  (spacing, capacity, end) = (each(Spacing.all), each(1, 2, 5, 16, 33), each(0, 3, 64, 65, 3000))
+  var history = pushed(spacing, capacity, 0)
+  _ = sleep_until(edit history, end)
+  expect history == pushed(spacing, capacity, end)
+}
+
+test "a logger can sleep to the largest count without a blank" {
+  var history = pushed(each(:even, :start), each(1, 2, 5, 256), 0)
+  _ = sleep_until(edit history, Int.max_value())
+  expect history.readings() == at(history.layout.places(history.count).map(place => place.position))
+}
