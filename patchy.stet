@@ -89,12 +89,37 @@ pub fn PatchyHistory.miss(edit self, how_many: Count) fails TooLong {
 
 // Copies of all the kept items, oldest first. Blanks are left out.
 pub fn PatchyHistory.readings<T: Owned + Copy>(self) -> List<Reading<T>> {
-  @layout.places(@count).filter_map(place => {
-    @slots[place.slot].map(item => Reading { position: place.position, item })
-  })
+  @readings_at(@layout.places(@count), @slots.size)
+}
+
+// Copies of the `how_many` kept items nearest to a position, or of all of them if there are fewer.
+// Blanks don't count. The nearest comes first, and of two that are equally near, the older.
+pub fn PatchyHistory.nearest<T: Owned + Copy>(
+  self,
+  position: Int,
+  how_many: Count = 1,
+) -> List<Reading<T>> {
+  @readings_at(@layout.nearest(position, @count, @slots.size), how_many)
 }
 
 // The kept positions whose items were missed, oldest first.
 pub fn PatchyHistory.missed(self) -> List<Position> {
   @layout.places(@count).filter(place => @slots[place.slot] is none).map(place => place.position)
+}
+
+// The readings at the first `how_many` of the places that aren't blank. It's inline so that the
+// index is proved in each caller, which knows that the slots are in use.
+inline fn PatchyHistory.readings_at<T: Owned + Copy>(
+  self,
+  places: [Place],
+  how_many: Count,
+) -> List<Reading<T>> {
+  var readings = List<Reading<T>>()
+  for place in places {
+    if readings.size < how_many and @slots[place.slot] is some(item) {
+      readings.push(Reading { position: place.position, item })
+    }
+  }
+
+  readings
 }

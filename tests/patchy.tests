@@ -21,6 +21,7 @@ test "a missed position takes its slot, until a later item overwrites it" {
   push_next(edit history, 4)
   expect history.count == 17
   expect history.readings() == at([0, 4, 16]) and history.missed() == [8, 12]
+  expect history.nearest(10, 2) == at([4, 16])
 
   push_next(edit history, 8)
   expect history.readings() == at([0, 4, 16, 24]) and history.missed() == [8]
@@ -40,6 +41,7 @@ test "under recent spacing, an outage blanks the newest positions" {
   history.miss(10)
   expect history.readings() == at([512, 896, 960, 976, 984])
   expect history.missed() == [992, 996, 999]
+  expect history.nearest(999) == at([984])
 }
 
 test "under start spacing, an outage leaves the first items, whole or in pieces" {
@@ -54,6 +56,7 @@ test "a huge miss returns at once, and one that can't be counted changes nothing
   var history = pushed(spacing, 256, 1001)
   history.miss(10.pow(18))
   expect history.readings() == readings and history.missed().size == blanks
+  expect history.nearest(history.count) == readings
 
   before = copy history
   expect history.miss(Int.max_value()) fails TooLong {}
@@ -73,6 +76,17 @@ test "a miss can reach the largest count, and nothing can pass it" {
   expect history == before
 }
 
+test "nearest passes over blanks, and the older reading wins a tie" {
+  var history = pushed(:even, 9, 2)
+  history.miss(5)
+  push_next(edit history, 2)
+  expect history.nearest(4, 3) == at([1, 7, 0])
+  expect history.nearest(5, Int.max_value()) == at([7, 8, 1, 0])
+  expect history.nearest(4, 0) == []
+  expect history.nearest(Int.min_value(), 3) == at([0, 1, 7])
+  expect history.nearest(Int.max_value(), 3) == at([8, 7, 1])
+}
+
 test "an item that is itself none isn't a blank" {
   var history = PatchyHistory<Int?>.new(:even, 5)
   history.push(none)
@@ -89,6 +103,8 @@ test "the readings are those of a history that got every item, less the missed o
   spacing: Spacing,
   capacity: SmallCapacity,
   steps: Steps,
+  target: Int,
+  wanted: u8,
 ) {
   var history = PatchyHistory<Int>.new(spacing, capacity)
   var whole = History<Int>.new(spacing, capacity), missed = Set<Int>()
@@ -105,6 +121,9 @@ test "the readings are those of a history that got every item, less the missed o
     kept = whole.readings()
     expect history.readings() == kept.filter(reading => not missed.has(reading.position))
     expect history.missed() == kept.map(reading => reading.position).filter(p => missed.has(p))
+
+    nearest = whole.nearest(target, capacity).filter(reading => not missed.has(reading.position))
+    expect history.nearest(target, Int(wanted)) == nearest.first_items(Int(wanted))
   }
 }
 
