@@ -20,6 +20,31 @@ pub fn PatchyHistory.new(spacing: Spacing, capacity: Capacity) -> PatchyHistory<
   PatchyHistory { layout: Layout { spacing, capacity }, count: 0, slots }
 }
 
+// Rebuilds a history from its three fields, as after a restart. The layout has to be the one that
+// the slots were written with, since nothing in them shows which that was.
+pub fn PatchyHistory.restore(layout: Layout, count: Count, take slots: List<T?>) -> PatchyHistory<T>
+    fails WrongSlotCount {
+  claim fails == (old slots.size != min(layout.capacity, count))
+  claim if succeeds {
+    result.layout == layout and result.count == count and identical(result.slots, old slots)
+  }
+
+  restored = History<T?>.restore(layout, count, slots)
+  PatchyHistory { layout, count, slots: take restored.slots }
+}
+
+// Carries on from a History, such as one that's just been restored, with no blanks.
+pub fn PatchyHistory.from_history(take history: History<T>) -> PatchyHistory<T> {
+  claim result.layout == old history.layout and result.count == old history.count
+  claim every slot, item in old history.slots { identical(result.slots[slot], some(item)) }
+
+  History { layout, count, slots: items } = take history
+  var slots = List<T?>()
+  make_room(edit slots, layout.capacity)
+  for item in take items { slots.push(some(item)) }
+  PatchyHistory { layout, count, slots }
+}
+
 // Adds the stream's next item, which is either written to one slot or dropped.
 pub fn PatchyHistory.push(edit self, take item: T) fails TooLong {
   claim fails == (old @count == Int.max_value())

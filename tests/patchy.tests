@@ -1,4 +1,6 @@
-import thinned { Capacity, Count, History, PatchyHistory, Reading, Spacing, TooLong }
+import json { Json }
+import thinned { Capacity, Count, History, Layout, PatchyHistory, Reading, Spacing }
+import thinned { TooLong, WrongSlotCount }
 
 // Each item is its own position, so an item under the wrong position shows.
 fn push_next(edit history: PatchyHistory<Int>, how_many: Count) {
@@ -15,6 +17,15 @@ fn at(positions: [Int]) -> List<Reading<Int>> {
   positions.map(position => Reading { position, item: position })
 }
 
+data Saved { count: Count, slots: List<Int?> }
+
+Saved is Json
+
+fn restarted(history: PatchyHistory<Int>) -> PatchyHistory<Int> {
+  saved = json.decode<Saved>(json.encode(Saved { count: history.count, slots: history.slots }))
+  PatchyHistory<Int>.restore(history.layout, saved.count, saved.slots)
+}
+
 test "a missed position takes its slot, until a later item overwrites it" {
   var history = pushed(:even, 5, 6)
   history.miss(7)
@@ -27,13 +38,53 @@ test "a missed position takes its slot, until a later item overwrites it" {
   expect history.readings() == at([0, 4, 16, 24]) and history.missed() == [8]
 }
 
-test "a buffer that isn't full yet has blanks too" {
+test "a buffer that isn't full yet has blanks too, and they survive a restart" {
   var history = pushed(:even, 5, 0)
   history.miss(2)
   push_next(edit history, 1)
   history.miss(0)
   expect history.count == 3
   expect history.readings() == at([2]) and history.missed() == [0, 1]
+
+  history = restarted(history)
+  push_next(edit history, 6)
+  expect history.readings() == at([2, 4, 6, 8]) and history.missed() == [0]
+}
+
+test "restore refuses slots that don't fit the count" {
+  layout = Layout { spacing: :even, capacity: 3 }
+  expect PatchyHistory<Int>.restore(layout, 2, [7]) fails WrongSlotCount { expected: 2, found: 1 }
+  expect PatchyHistory<Int>.restore(layout, 0, [none]) fails WrongSlotCount { expected: 0, .. }
+  expect PatchyHistory<Int>.restore(layout, 9, [7, none]) fails WrongSlotCount { found: 2, .. }
+  expect PatchyHistory<Int>.restore(layout, 9, [7, 7, 7, none]) fails WrongSlotCount { .. }
+}
+
+test "a history that the first version saved can be restored, and then miss items" {
+  saved = History<Int>.restore(Layout { spacing: :even, capacity: 5 }, 17, [0, 8, 16, 12, 4])
+  var history = PatchyHistory<Int>.from_history(saved)
+  expect history.readings() == at([0, 4, 8, 12, 16]) and history.missed() == []
+
+  history.miss(8)
+  expect history.count == 25
+  expect history.readings() == at([0, 4, 8, 16]) and history.missed() == [24]
+}
+
+test "a History becomes the PatchyHistory that got the same items" {
+  (spacing, count) = (each(Spacing.all), each(0, 4, 10, 11, 333))
+  var whole = History<Int>.new(spacing, 10)
+  for position in 0..count { whole.push(position) }
+  expect PatchyHistory<Int>.from_history(whole) == pushed(spacing, 10, count)
+}
+
+unique type Handle { id: Int }
+
+test "the items needn't be ones that can be copied" {
+  var whole = History<Handle>.new(:even, 5)
+  whole.push(Handle { id: 0 })
+  var history = PatchyHistory<Handle>.from_history(whole)
+  history.miss(1)
+  history.push(Handle { id: 2 })
+  expect history.missed() == [1] and history.slots[2]?.id == 2
 }
 
 test "under recent spacing, an outage blanks the newest positions" {
@@ -95,7 +146,7 @@ test "an item that is itself none isn't a blank" {
   expect history.missed() == [1]
 }
 
-type Step = push(u8) | miss(u8)
+type Step = push(u8) | miss(u8) | restart
 type Steps = List<Step> where it.size <= 20
 type SmallCapacity = Int where 1 <= it <= 300
 
@@ -115,6 +166,7 @@ test "the readings are those of a history that got every item, less the missed o
         for position in history.count..history.count + how_many { missed.add(position) }
         history.miss(Int(how_many))
       }
+      :restart => history = restarted(history)
     }
 
     while whole.count < history.count { whole.push(whole.count) }
