@@ -2,7 +2,7 @@
 // list's spare room, so these tests ask the runtime.
 import runtime
 import tasks
-import thinned { Count, History, Layout, Spacing }
+import thinned { Count, History, Layout, PatchyHistory, Spacing }
 
 // An item is large, so that the allocator's own few bytes don't add up to one.
 const item_size = 4096
@@ -85,6 +85,53 @@ test "whatever is done to a history, it has room for exactly its capacity" (
   }
 }
 
+type PatchyStep = push(u8) | miss(u16) | duplicate | restart(u8)
+type PatchySteps = List<PatchyStep> where it.size <= 6
+
+fn patchy_after(steps: [PatchyStep], take history: PatchyHistory<Item>) -> PatchyHistory<Item> {
+  for step in steps {
+    {
+      match step {
+        :push(how_many) => for _ in 0..Int(how_many) { history.push(blank()) }
+        :miss(how_many) => history.miss(Int(how_many))
+        :duplicate => history = List.filled(2, history).remove(0)
+        :restart(spare) => {
+          var slots = copy history.slots
+          slots.reserve_exact(Int(spare))
+          history = PatchyHistory<Item>.restore(history.layout, history.count, slots)
+        }
+      }
+    } catch _ {
+      panic("the count is small, and the slots fit it")
+    }
+  }
+
+  history
+}
+
+test "a history that can miss items has room for exactly its capacity, and a byte more a slot" (
+  spacing: Spacing,
+  capacity: SmallCapacity,
+  inherited: u8?,
+  steps: PatchySteps,
+) {
+  for done in 0..=steps.size {
+    held = bytes_held(() => {
+      start = if inherited is some(count) {
+        PatchyHistory<Item>.from_history(pushed_to(History<Item>.new(spacing, capacity), count))
+      } else {
+        PatchyHistory<Item>.new(spacing, capacity)
+      }
+
+      patchy_after(steps[..done], start)
+    })
+
+    room = held / (item_size + 1)
+    is_copy = steps[..done].filter(step => step is not :push(0) | :miss(0)).last() == :duplicate
+    expect if is_copy { room <= capacity } else { room == capacity }
+  }
+}
+
 test "the nearest place in a large layout doesn't hold on to all the others" {
   expect bytes_held(() => Layout { spacing: :even, capacity: 100_000 }.nearest(7, 500_000)) < 1000
 }
@@ -111,6 +158,22 @@ test "an answer holds memory only in proportion to its own size" (
 
   expect fits(nearest, bytes_held(() => layout.nearest(position, count, how_many)))
   expect fits(nearest, bytes_held(() => history.nearest(position, how_many)))
+}
+
+test "an answer that leaves out blanks holds no memory for them" (
+  spacing: Spacing,
+  capacity: LargerCapacity,
+  few: u8,
+  are_few_blank: Bool,
+  how_many: u8,
+) {
+  slots =
+    List.filled_by(capacity, slot => if (slot < few) == are_few_blank { none } else { some(0) })
+  history = PatchyHistory<Int>.restore(Layout { spacing, capacity }, 10 * capacity, slots)
+  blanks = slots.count(slot => slot is none)
+  expect fits(blanks, bytes_held(() => history.missed()))
+  expect fits(capacity - blanks, bytes_held(() => history.readings()))
+  expect fits(min(capacity - blanks, how_many), bytes_held(() => history.nearest(0, how_many)))
 }
 
 // A place or a reading of an Int takes 16 bytes, and a list that has grown may have room for as
