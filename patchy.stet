@@ -90,11 +90,11 @@ pub fn PatchyHistory.miss(edit self, how_many: Count) fails TooLong {
 
   end = @count.checked_add(how_many) else fail TooLong {}
 
-  // Starting at the first kept position makes a sleep cost nothing, however large the buffer is.
+  // Starting at the first kept position keeps a sleep cheap, however large the buffer is.
   first = @layout.next_kept(@count) else end
 
-  // It looks at each slot or at each position, whichever there are fewer of. The list that
-  // `places_between` makes would cost far more than a few pushes do.
+  // It looks at each slot or at each position, whichever there are fewer of. So does
+  // `places_between`, but its list can take more memory than the history itself.
   if end - first > @layout.capacity {
     for slot in 0..@layout.capacity {
       if @layout.position_in(slot, end) is some(position) and position >= first {

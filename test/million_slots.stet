@@ -1,0 +1,37 @@
+// Misses items in a buffer of a million slots, all the way to the largest count. It takes a few
+// seconds, and would take hours if a short miss or a sleep looked at each slot.
+import thinned { PatchyHistory, Spacing }
+
+const capacity = 1_000_000
+const rounds = 100_000
+const time_limit = 60s
+
+fn check(spacing: Spacing) {
+  deadline = Clock.monotonic() + time_limit
+  var history = PatchyHistory<Int>.new(spacing, capacity)
+
+  // Short outages, which start before the buffer is full and go on after it.
+  for _ in 0..rounds {
+    history.miss(9)
+    for _ in 0..3 { history.push(history.count) }
+    if Clock.monotonic() > deadline { panic("short misses are too slow") }
+  }
+
+  // After this, even and start spacing sleep for far more items than there are slots.
+  history.miss(10.pow(15))
+  for _ in 0..rounds {
+    position = history.layout.next_kept(history.count) else panic("there's more to keep")
+    history.miss(position - history.count)
+    history.push(position)
+    if Clock.monotonic() > deadline { panic("sleeps are too slow") }
+  }
+
+  history.miss(Int.max_value() - history.count)
+  readings = history.readings()
+  if readings.any(reading => reading.item != reading.position) { panic("an old item came back") }
+  if readings.size + history.missed().size != capacity { panic("a slot is unaccounted for") }
+}
+
+fn main() {
+  for spacing in Spacing.all { check(spacing) }
+}
