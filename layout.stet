@@ -143,6 +143,17 @@ pub fn Layout.places_between(self, before: Count, after: Count) -> List<Place> {
 
   var places = List<Place>()
   for position in before..after {
+    invariant every place in places {
+      before <= place.position < position
+        and @position_in(place.slot, after) == some(place.position)
+    }
+
+    invariant every slot in 0..@capacity {
+      if @position_in(slot, after) is some(last) and before <= last < position {
+        any place in places { place.slot == slot }
+      }
+    }
+
     if @slot_for(position) is some(slot) and @position_in(slot, after) == some(position) {
       places.push(Place { position, slot })
     }
@@ -187,6 +198,11 @@ pub spec fn Layout.is_last_write(self, position: Position, slot: Int, count: Cou
   position < count
     and @slot_for(position) == some(slot)
     and every later in position + 1..count { @slot_for(later) != some(slot) }
+}
+
+// Whether an item goes in the slot as the count goes from `before` to `after`.
+pub spec fn Layout.is_written_between(self, slot: Int, before: Count, after: Count) -> Bool {
+  @position_in(slot, after) is some(position) and position >= before
 }
 
 // How far it is from one place to the next, or from the last to the end of the stream.

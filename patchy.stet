@@ -80,7 +80,7 @@ pub fn PatchyHistory.miss(edit self, how_many: Count) fails TooLong {
   // A slot that now stands for a missed position is blank, and every other slot stays as it was.
   claim if succeeds {
     every slot in 0..@slots.size {
-      if @layout.position_in(slot, @count) is some(position) and position >= old @count {
+      if @layout.is_written_between(slot, old @count, @count) {
         @slots[slot] is none
       } else {
         slot < old @slots.size and identical(@slots[slot], (old @slots)[slot])
@@ -97,12 +97,30 @@ pub fn PatchyHistory.miss(edit self, how_many: Count) fails TooLong {
   // `places_between`, but its list can take more memory than the history itself.
   if end - first > @layout.capacity {
     for slot in 0..@layout.capacity {
+      invariant @slots.size == max(slot, old @slots.size)
+      invariant every other in 0..@slots.size {
+        if other < slot and @layout.is_written_between(other, first, end) {
+          @slots[other] is none
+        } else {
+          other < old @slots.size and identical(@slots[other], (old @slots)[other])
+        }
+      }
+
       if @layout.position_in(slot, end) is some(position) and position >= first {
         write_slot(edit @slots, @layout.capacity, slot, none)
       }
     }
   } else {
     for position in first..end {
+      invariant @slots.size == min(@layout.capacity, position)
+      invariant every other in 0..@slots.size {
+        if @layout.is_written_between(other, first, position) {
+          @slots[other] is none
+        } else {
+          other < old @slots.size and identical(@slots[other], (old @slots)[other])
+        }
+      }
+
       if @layout.slot_for(position) is some(slot) {
         write_slot(edit @slots, @layout.capacity, slot, none)
       }

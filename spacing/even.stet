@@ -15,6 +15,7 @@
 // is 9 here. So a slot follows from the position's remainder, and needs no record of the past.
 import ../numbers { Capacity, Count, Position, Slot }
 import ../slot_order
+import ./scale
 
 part proofs/even
 
@@ -37,6 +38,15 @@ pub fn next_kept(capacity: Capacity, count: Count) -> Position? {
 
   if count == 0 { return 0 }
   if capacity == 1 { return none }
+
+  proof rounded_up_is_kept(capacity, count)
+  prove every position in count..min(rounded_up(capacity, count), Int.max_value()) {
+    slot_for(capacity, position) is none
+  } by {
+    passed_over_is_dropped(capacity, count, position)
+  }
+
+  proof rounding_is_shift(capacity, count - 1)
   shift = ((count - 1) / (capacity - 1)).bit_width()
   next = i128(((count - 1) >> shift) + 1) << shift
   if next < Int.max_value() { Int(next) } else { none }

@@ -27,7 +27,16 @@ pub fn next_kept(capacity: Capacity, count: Count) -> Position? {
 
   if count == 0 { return 0 }
   marks = Scale.for_capacity(capacity)
+  proof ranks_split_at(marks.marks_per_doubling(), count)
   rank = try even.next_kept(capacity, marks.rank(count - 1) + 1)
+  proof scale.mark_has_its_rank(marks.marks_per_doubling(), rank)
+  proof scale.ranks_keep_order(marks.marks_per_doubling(), rank, count - 1)
+  prove every position in count..scale.mark_of(marks.marks_per_doubling(), rank) {
+    scale.rank_of(marks.marks_per_doubling(), position) < rank
+  } by {
+    scale.ranks_keep_order(marks.marks_per_doubling(), rank, position)
+  }
+
   if rank <= marks.rank(Int.max_value() - 1) { marks.mark(rank) } else { none }
 }
 

@@ -131,3 +131,60 @@ pub proof fn held_is_in_its_slot(capacity: Capacity, count: Count, position: Pos
 pub proof fn follows_format(capacity: Capacity, position: Position) {
   claim slot_for(capacity, position) == slot_order.even_slot(capacity, position)
 }
+
+// What `next_kept` works out, one halving at a time.
+spec fn rounded_up(capacity: Int, count: Int) -> Int {
+  claim result >= count
+  decreases max(count, 0)
+
+  if capacity < 2 or count < capacity { return count }
+  2 * rounded_up(capacity, (count + 1) / 2)
+}
+
+proof fn rounded_up_is_kept(capacity: Int, count: Int) {
+  require capacity >= 2, count >= 0
+  claim is_held(capacity, rounded_up(capacity, count) + 1, rounded_up(capacity, count))
+  decreases count
+
+  if count < capacity {
+    first_are_kept(capacity, count)
+  } else {
+    rounded_up_is_kept(capacity, (count + 1) / 2)
+  }
+}
+
+proof fn passed_over_is_dropped(capacity: Int, count: Int, position: Int) {
+  require capacity >= 2, 0 <= count <= position < rounded_up(capacity, count)
+  claim not is_held(capacity, position + 1, position)
+  decreases position
+
+  if position % 2 == 0 {
+    passed_over_is_dropped(capacity, (count + 1) / 2, position / 2)
+  }
+}
+
+proof fn rounding_is_shift(capacity: Capacity, last: Position) {
+  require capacity >= 2
+
+  spec shift = (last / (capacity - 1)).bit_width()
+  claim rounded_up(capacity, last + 1) == ((last >> shift) + 1) * (1 << shift)
+
+  decreases last
+
+  quotient = last / (capacity - 1)
+  quotient_bound(last, capacity - 1, 1)
+  if quotient > 0 {
+    rounding_is_shift(capacity, last / 2)
+    quotient_halves(last, capacity - 1)
+    scale.bits_halve(quotient)
+    scale.shift_halves(last, quotient.bit_width())
+  }
+}
+
+proof fn quotient_halves(n: Int, divisor: Int) {
+  require n >= 0, divisor >= 1
+  claim n / 2 / divisor == n / divisor / 2
+
+  half = n / divisor / 2
+  division_is_unique(n / 2, divisor, half, n / 2 - half * divisor)
+}

@@ -5,7 +5,7 @@ proof fn extra_bits_halves(scale: Scale, position: Position) {
   claim scale.extra_bits(position / 2) == max(0, scale.extra_bits(position) - 1) by bits
 }
 
-proof fn shift_halves(n: Position, shift: Int) {
+pub proof fn shift_halves(n: Position, shift: Int) {
   require 1 <= shift <= 63
   claim n >> shift == (n / 2) >> (shift - 1) by bits
   claim ((n >> shift) << shift == n)

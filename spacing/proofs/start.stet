@@ -5,6 +5,21 @@ proof fn rank_grows(width: Int, a: Int, b: Int) {
   claim scale.rank_of(width, a) <= scale.rank_of(width, b)
 }
 
+// The marks from `count` on have later ranks than those before it.
+proof fn ranks_split_at(width: Int, count: Count) {
+  require width >= 1, count > 0
+  claim every position in count..Int.max_value() {
+    if scale.is_mark(width, position) {
+      rank = scale.rank_of(width, position)
+      scale.rank_of(width, count - 1) < rank <= scale.rank_of(width, Int.max_value() - 1)
+    }
+  } by {
+    scale.rank_has_its_mark(width, position)
+    scale.ranks_keep_order(width, scale.rank_of(width, position), count - 1)
+    rank_grows(width, position, Int.max_value() - 1)
+  }
+}
+
 // A position that's held has been held ever since it arrived.
 pub proof fn was_held(capacity: Capacity, count: Int, earlier: Int, position: Int) {
   require is_held(capacity, count, position), position < earlier <= count
