@@ -132,6 +132,15 @@ pub fn PatchyHistory.miss(edit self, how_many: Count) fails TooLong {
 
 // Copies of all the kept items, oldest first. Blanks are left out.
 pub fn PatchyHistory.readings<T: Owned + Copy>(self) -> List<Reading<T>> {
+  claim every reading in result { @has_reading(reading) }
+  claim every place in @layout.places(@count) {
+    @slots[place.slot] is none or any reading in result { reading.position == place.position }
+  }
+
+  claim every i in 0..result.size {
+    every j in 0..i { result[j].position < result[i].position }
+  }
+
   @readings_at(@layout.places(@count), @slots.size)
 }
 
@@ -142,6 +151,22 @@ pub fn PatchyHistory.nearest<T: Owned + Copy>(
   position: Int,
   how_many: Count = 1,
 ) -> List<Reading<T>> {
+  claim result.size <= how_many and every reading in result { @has_reading(reading) }
+  claim every i in 0..result.size {
+    every j in 0..i {
+      layouts.is_nearer(result[j].position, result[i].position, position)
+    }
+  }
+
+  // An item is left out only if there are enough without it, and they're all nearer.
+  claim every place in @layout.places(@count) {
+    @slots[place.slot] is none
+      or (any reading in result { reading.position == place.position })
+      or (result.size == how_many and every reading in result {
+        layouts.is_nearer(reading.position, place.position, position)
+      })
+  }
+
   @readings_at(@layout.nearest(position, @count, @slots.size), how_many)
 }
 
@@ -158,11 +183,34 @@ inline fn PatchyHistory.readings_at<T: Owned + Copy>(
   how_many: Count,
 ) -> List<Reading<T>> {
   var readings = List<Reading<T>>()
-  for place in places {
+  spec var sources = List<Int>()  // Which of the places each reading came from.
+  for at, place in places {
+    invariant readings.size == sources.size and readings.size <= min(at, how_many)
+    invariant every i in 0..readings.size {
+      0 <= sources[i] < at
+        and readings[i].position == places[sources[i]].position
+        and identical(@slots.get(places[sources[i]].slot), some(some(readings[i].item)))
+        and every j in 0..i { sources[j] < sources[i] }
+    }
+
+    invariant every k in 0..at {
+      @slots.get(places[k].slot) is not some(some(_))
+        or (any reading in readings { reading.position == places[k].position })
+        or (readings.size == how_many and every source in sources { source < k })
+    }
+
     if readings.size < how_many and @slots[place.slot] is some(item) {
       readings.push(Reading { position: place.position, item })
+      spec sources = sources + [at]
     }
   }
 
   readings
+}
+
+// Whether the reading's position is kept, and its slot has that item.
+pub spec fn PatchyHistory.has_reading(self, reading: Reading<T>) -> Bool {
+  @layout.slot_for(reading.position) is some(slot)
+    and @layout.position_in(slot, @count) == some(reading.position)
+    and identical(@slots[slot], some(reading.item))
 }

@@ -2,7 +2,9 @@
 // is only here for its proofs, and the package's users can't import it.
 import ./layout { is_nearer }
 import ./spacing/gap_limit
-import ./thinned { Capacity, Count, History, Reading, Spacing }
+import ./thinned { Capacity, Count, History, PatchyHistory, Place, Reading, Spacing }
+
+part proved_patchy
 
 // Whatever the stream, and however often the history is saved and restored along the way, each
 // reading is the very item that arrived at its position.
@@ -131,6 +133,7 @@ fn laws_for<T: Owned + Copy>(stream: [T]) {
   proof if history.count > 0 { favored_item_is_kept(history) }  // Each step names a law for T.
   proof same_count_same_positions(history, history)  // Without this, it's only proved for Int.
   proof nearest_skips_none(history, 0, 1)  // And so is this.
+  patchy_laws_for(stream)
 }
 
 // Pushes the whole stream, and restarts at each count that's among the `restarts`.
