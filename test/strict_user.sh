@@ -17,7 +17,7 @@ cat > src/main.stet <<'END'
 must not panic
 must terminate
 
-import me/thinned { Count, History, Layout, Spacing }
+import me/thinned { Count, History, Layout, PatchyHistory, Spacing }
 
 data Sample { celsius: F64, sensor: Text }
 
@@ -28,10 +28,20 @@ fn use_history<T: Owned + Copy>(spacing: Spacing, item: T) -> Text {
   "{restored.readings().size} {restored.nearest(5).size}"
 }
 
+fn use_patchy<T: Owned + Copy>(spacing: Spacing, item: T) -> Text {
+  var history = PatchyHistory<T>.new(spacing, 3)
+  history.push(item)
+  history.miss(Env.args().size)
+  restored = PatchyHistory<T>.restore(history.layout, history.count, history.slots)
+  carried_on = PatchyHistory<T>.from_history(History<T>.new(spacing, 3))
+  "{restored.readings().size} {restored.nearest(5).size} {carried_on.missed().size}"
+}
+
 fn use_layout(layout: Layout, count: Count) -> Text {
   slot = layout.slot_for(count / 2) else 0
   position = layout.position_in(slot, count) else 0
-  "{layout.places(count).size} {layout.nearest(position, count).size}"
+  blanked = layout.places_between(position, layout.next_kept(count) else count)
+  "{layout.places(count).size} {layout.nearest(position, count).size} {blanked.size}"
 }
 
 fn main() {
@@ -39,6 +49,9 @@ fn main() {
     Console.print(use_history<Text>(spacing, "a"))
     Console.print(use_history<F64>(spacing, 20.5))
     Console.print(use_history(spacing, Sample { celsius: 20.5, sensor: "attic" }))
+    Console.print(use_patchy<Text>(spacing, "a"))
+    Console.print(use_patchy<F64>(spacing, 20.5))
+    Console.print(use_patchy(spacing, Sample { celsius: 20.5, sensor: "attic" }))
     Console.print(use_layout(Layout { spacing, capacity: 5 }, Env.args().size))
   }
 }
