@@ -69,7 +69,6 @@ pub fn sleeping_loses_nothing<T: Owned + Copy>(
 
   var sleeper = PatchyHistory<T>.new(spacing, capacity)
   while sleeper.layout.next_kept(sleeper.count) is some(position) and position < stream.size {
-    invariant sleeper.layout.spacing == spacing and sleeper.layout.capacity == capacity
     invariant is_patchy_record_of(sleeper, stream, [])
     decreases stream.size - sleeper.count
 
@@ -191,10 +190,6 @@ proof fn records_agree<T: Owned + Copy>(
     }
   }
 
-  prove every reading in patchy.readings() {
-    any other in got { identical(reading, other) }
-  }
-
   same_members_sorted(patchy.readings(), got, (a, b) => a.position < b.position)
 
   filter_same(
@@ -203,7 +198,6 @@ proof fn records_agree<T: Owned + Copy>(
     place => missed.has(place.position),
   )
   positions_filter(places, missed)
-  prove all.map(reading => reading.position) == places.map(place => place.position)
 }
 
 proof fn positions_filter(places: [Place], missed: [Count]) {

@@ -172,11 +172,9 @@ proof fn rounding_is_shift(capacity: Capacity, last: Position) {
   decreases last
 
   quotient = last / (capacity - 1)
-  quotient_bound(last, capacity - 1, 1)
   if quotient > 0 {
     rounding_is_shift(capacity, last / 2)
     quotient_halves(last, capacity - 1)
-    scale.bits_halve(quotient)
     scale.shift_halves(last, quotient.bit_width())
   }
 }
@@ -184,7 +182,4 @@ proof fn rounding_is_shift(capacity: Capacity, last: Position) {
 proof fn quotient_halves(n: Int, divisor: Int) {
   require n >= 0, divisor >= 1
   claim n / 2 / divisor == n / divisor / 2
-
-  half = n / divisor / 2
-  division_is_unique(n / 2, divisor, half, n / 2 - half * divisor)
 }
