@@ -40,6 +40,18 @@ kept position to the next or to an end of the stream, has these limits:
   while the count is below capacity × 2^(capacity - 2), which is 34 billion for 32 slots and 262,144
   for 16. After that, gaps can be much wider.
 
+These limits count blanks as kept positions, so after an outage the readings can be farther apart.
+
+Any capacity is allowed, but under `:recent` and `:start` a small buffer doesn't reach far. After a
+decade (3,650 days) at one item a second, all that it holds is from:
+
+| Slots | `:recent` | `:start` |
+|-|-|-|
+| 2 | the last day | the first day |
+| 8 | the last 155 days | the first 389 days |
+| 16 | the last 1,320 days | the first 3,107 days |
+| 64 | the last 2,874 days | the first 3,107 days |
+
 ## Calls
 | `History<T>` | What it does |
 |-|-|
@@ -52,7 +64,81 @@ kept position to the next or to an end of the stream, has these limits:
 
 A history sets aside memory for exactly its capacity, in `new` and in `restore`. If there isn't that
 much, the program ends, so check a capacity that you've read from a file before you pass it on.
+It's also up to you to restore slots with the layout that they were written with.
 
+A push takes a few nanoseconds, or about 20 under `:recent`. `readings` and `nearest` each work out
+every slot's position, which takes under 0.1 ms for 256 slots, and about 0.1 s for a million. The
+files in spacing/ explain the arithmetic.
+
+## Missing items
+Positions stand in for time only if every item is counted. If the power can fail or a sensor can
+drop out, use a `PatchyHistory`, and tell it how many items it missed. A missed position that the
+spacing keeps takes its slot as an item would, and leaves it blank until it's overwritten.
+
+```stet
+import me/thinned { PatchyHistory }
+
+fn main() {
+  var saved = PatchyHistory<Text>.new(:even, 5)
+  for n in 0..6 { saved.push("sample {n}") }
+
+  // The power fails. When it's back, the clock says that sample 13 is due.
+  due = 13
+  var history = PatchyHistory<Text>.restore(saved.layout, saved.count, saved.slots)
+  history.miss(due - history.count)
+  for n in due..17 { history.push("sample {n}") }
+
+  // Prints positions 0, 4 and 16, each with its sample, and then "missed [8, 12]".
+  for reading in history.readings() { Console.print("{reading.position}: {reading.item}") }
+  Console.print("missed {history.missed()}")
+}
+```
+
+A negative number panics in your call of `miss`, so check for a clock that has gone backward.
+
+It has all of a `History`'s calls and fields, with these differences:
+
+| `PatchyHistory<T>` | What it does |
+|-|-|
+| `miss(how_many)` | Counts that many items as missed. If the count would pass 2^63 - 1, it fails with `TooLong` and changes nothing. |
+| `readings()`, `nearest(position, how_many = 1)` | They leave out blanks, which don't count toward `how_many`. |
+| `missed()` | Returns the kept positions that are blank, oldest first. |
+| `slots` | It's a `List<T?>`, with none for a blank, and `restore` takes the same. So a slot takes an optional's memory, which is the item's and at most a padded tag. |
+| `from_history(history)` | Takes over a `History`, with no blanks. It needs the memory for both while it runs. |
+
+To carry on from what a `History` saved, in this version or an earlier one, write
+`PatchyHistory<T>.from_history(History<T>.restore(layout, count, slots))`.
+
+A short miss costs about as much as that many pushes. A long one looks at each slot once, which
+takes about 0.1 s for a million slots, however many items were missed.
+
+## Sleeping
+`layout.next_kept(count)` returns the next position that will be written to a slot, which may be the
+count itself, or none if there will never be one. It takes a few nanoseconds. A logger can sleep
+until then and lose nothing.
+
+```stet
+import me/thinned { PatchyHistory }
+
+fn main() {
+  decade = 315_360_000
+  var history = PatchyHistory<Text>.new(:even, 256)
+  while history.layout.next_kept(history.count) is some(next) and next < decade {
+    // A real logger sleeps here, until sample `next` is due.
+    history.miss(next - history.count)
+    history.push("sample {next}")
+  }
+
+  history.miss(decade - history.count)
+
+  // Prints "256 readings, 0 missed", after waking only 2,839 times.
+  Console.print("{history.readings().size} readings, {history.missed().size} missed")
+}
+```
+
+`:recent` writes every item to a slot, so it never lets a logger sleep.
+
+## Items stored elsewhere
 If the items live somewhere else, such as in flash or in files, or are too large to copy, use a
 `Layout`. It only does the arithmetic.
 
@@ -75,15 +161,16 @@ a slot and the count together, since a slot that's ahead of its count or behind 
 wrong position. If you can't, write the slot and then the count. After a crash, only the slot
 `slot_for(count)` is then in doubt, so skip it until the next item has overwritten it.
 
-A push takes a few nanoseconds, or about 20 under `:recent`. `readings` and `nearest` each work out
-every slot's position, which takes under 0.1 ms for 256 slots, and about 0.1 s for a million. The
-files in spacing/ explain the arithmetic.
+After an outage, `places_between(before, after)` takes the two counts and returns the slots that are
+now blank, each once, with the position that it now stands for, oldest first. There are none unless
+`after` is above `before`. Its time is bounded as a miss's is. Mark those slots as blank before you
+save the new count, or a crash could leave an old item under a missed position.
 
 ## What's proved
 For every spacing, capacity and count:
-- Each reading is the very item that was pushed at its position. `readings` returns one for each
-  filled slot, oldest first. That holds however often the history is saved, restored and pushed to
-  again.
+- Each reading is the very item that was pushed at its position. A `History`'s `readings` returns one
+  for each filled slot, oldest first. That holds however often the history is saved, restored and
+  pushed to again.
 - The positions depend only on the spacing, the capacity and the count.
 - Each position goes in the slot that slot_order.stet defines. That file is the storage format, so
   slots that one version saved can be read by the next for as long as it's left alone.
@@ -96,6 +183,17 @@ For every spacing, capacity and count:
 - `nearest` returns as many readings as were asked for, or all that there are, and leaves out none
   that's nearer.
 - `restore` accepts exactly the right number of slots, and keeps what it's given.
+- After any mix of pushes, misses and restarts, a `PatchyHistory`'s readings are exactly those of a
+  `History` that got every item, less the missed ones, and `missed` lists the positions of those.
+- A miss adds to the count, blanks just the slots that now stand for a missed position, and leaves
+  the others as they were. It fails only if the count would pass 2^63 - 1, and then changes nothing.
+- One long miss leaves the same history as the same miss in pieces.
+- `from_history` keeps the layout, the count and each slot's item.
+- `places_between` returns just the slots whose positions are new since the first count, each once,
+  oldest first.
+- `next_kept` returns the first position from the count on that has a slot, and none only if there's
+  no such position. A logger that sleeps until each one ends with the readings of one that pushed
+  every item, and nothing missed.
 - No call panics, given arguments in their types' ranges and enough memory.
 
 Where the proofs stop:
@@ -103,6 +201,8 @@ Where the proofs stop:
   can't tell whether the slots were written with that layout and count.
 - The proofs about items are checked for histories of Text, Int, F64 and one record, and not for
   every type of item.
+- The laws that follow a whole stream cover up to 2^48 items, which is the most that a list can
+  hold. What each push or miss does is proved at every count.
 - The gap limit is proved in the whole-number form in spacing/gap_limit.stet. That rounds the
   logarithm down, so it's no looser than the formula above.
 
@@ -123,5 +223,8 @@ the calling code.
 - That under `:even` and `:start`, no gap but the last is narrower than an earlier one.
 - That a history has memory for exactly its capacity, even after it's restored, and a copy for no
   more than that. A list that a call returns takes memory in proportion to its own size.
+- That a huge miss returns, and that short misses and sleeps don't look at each of a million slots.
+  `places_between` is tested likewise.
 - That a program which says `must not panic` and `must terminate` can make every call.
-- The examples on this page of what's kept. The timings were measured once, and aren't tested.
+- The examples on this page of what's kept, and of how far a small buffer reaches. The timings were
+  measured once, and aren't tested.

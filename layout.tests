@@ -182,6 +182,14 @@ test "after a decade at one item a second, 256 slots keep every 8th item at the 
   for distance in 0..256 by 8 { expect nearest.has(distance) }
 }
 
+// How many days from its favored end a buffer reaches, after a decade at one item a second.
+fn days_reached(spacing: Spacing, capacity: Capacity) -> Int {
+  distances(Layout { spacing, capacity }, 315_360_000, spacing)[capacity - 1] / 86_400 + 1
+}
+
+expect [2, 8, 16, 64].map(capacity => days_reached(:recent, capacity)) == [1, 155, 1320, 2874]
+expect [2, 8, 16, 64].map(capacity => days_reached(:start, capacity)) == [1, 389, 3107, 3107]
+
 test "nearest gives each place with its slot, and just one unless more are asked for" {
   layout = Layout { spacing: :even, capacity: 5 }
   expect layout.nearest(11, 17) == [Place { position: 12, slot: 3 }]
