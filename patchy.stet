@@ -89,44 +89,7 @@ pub fn PatchyHistory.miss(edit self, how_many: Count) fails TooLong {
   }
 
   end = @count.checked_add(how_many) else fail TooLong {}
-
-  // Starting at the first kept position keeps a sleep cheap, however large the buffer is.
-  first = @layout.next_kept(@count) else end
-
-  // It looks at each slot or at each position, whichever there are fewer of. So does
-  // `places_between`, but its list can take more memory than the history itself.
-  if end - first > @layout.capacity {
-    for slot in 0..@layout.capacity {
-      invariant @slots.size == max(slot, old @slots.size)
-      invariant every other in 0..@slots.size {
-        if other < slot and @layout.is_written_between(other, first, end) {
-          @slots[other] is none
-        } else {
-          other < old @slots.size and identical(@slots[other], (old @slots)[other])
-        }
-      }
-
-      if @layout.position_in(slot, end) is some(position) and position >= first {
-        write_slot(edit @slots, @layout.capacity, slot, none)
-      }
-    }
-  } else {
-    for position in first..end {
-      invariant @slots.size == min(@layout.capacity, position)
-      invariant every other in 0..@slots.size {
-        if @layout.is_written_between(other, first, position) {
-          @slots[other] is none
-        } else {
-          other < old @slots.size and identical(@slots[other], (old @slots)[other])
-        }
-      }
-
-      if @layout.slot_for(position) is some(slot) {
-        write_slot(edit @slots, @layout.capacity, slot, none)
-      }
-    }
-  }
-
+  blank_between(edit @slots, @layout, @count, end)
   @count = end
 }
 
@@ -173,6 +136,56 @@ pub fn PatchyHistory.nearest<T: Owned + Copy>(
 // The kept positions whose items were missed, oldest first.
 pub fn PatchyHistory.missed(self) -> List<Position> {
   @layout.places(@count).filter(place => @slots[place.slot] is none).map(place => place.position)
+}
+
+// Blanks each slot that's written to as the count goes from `start` to `end`.
+fn blank_between<T: Owned>(edit slots: List<T?>, layout: Layout, start: Count, end: Count) {
+  require start <= end, slots.size == min(layout.capacity, start)
+  claim slots.size == min(layout.capacity, end)
+  claim every slot in 0..slots.size {
+    if layout.is_written_between(slot, start, end) {
+      slots[slot] is none
+    } else {
+      slot < old slots.size and identical(slots[slot], (old slots)[slot])
+    }
+  }
+
+  // Starting at the first kept position keeps a sleep cheap, however large the buffer is.
+  first = layout.next_kept(start) else end
+
+  // It looks at each slot or at each position, whichever there are fewer of. So does
+  // `places_between`, but its list can take more memory than the history itself.
+  if end - first > layout.capacity {
+    for slot in 0..layout.capacity {
+      invariant slots.size == max(slot, old slots.size)
+      invariant every other in 0..slots.size {
+        if other < slot and layout.is_written_between(other, first, end) {
+          slots[other] is none
+        } else {
+          other < old slots.size and identical(slots[other], (old slots)[other])
+        }
+      }
+
+      if layout.position_in(slot, end) is some(position) and position >= first {
+        write_slot(edit slots, layout.capacity, slot, none)
+      }
+    }
+  } else {
+    for position in first..end {
+      invariant slots.size == min(layout.capacity, position)
+      invariant every other in 0..slots.size {
+        if layout.is_written_between(other, first, position) {
+          slots[other] is none
+        } else {
+          other < old slots.size and identical(slots[other], (old slots)[other])
+        }
+      }
+
+      if layout.slot_for(position) is some(slot) {
+        write_slot(edit slots, layout.capacity, slot, none)
+      }
+    }
+  }
 }
 
 // The readings at the first `how_many` of the places that aren't blank. It's inline so that the
