@@ -3,13 +3,23 @@
 part of thinned
 
 // `count` includes the items that were dropped or missed. `slots` is in the same order as a
-// History's, and has none for a blank, which is a kept position whose item was missed.
+// History's, and has none for a blank, which is a kept position whose item was missed, or was
+// overwritten by one that has since been taken back.
 pub type PatchyHistory<T: Owned> {
   pub readonly layout: Layout,
   pub readonly count: Count,
   pub readonly slots: List<T?>,
 }
   claim @slots.size == min(@layout.capacity, @count)
+
+// `take_back` was asked for more items than the history has counted.
+pub data TooFewItems { asked: Count, count: Count }
+
+TooFewItems is Shown {
+  fn text(self) -> Text {
+    "can't take back {@asked.with_noun("item")}, since the count is {@count}"
+  }
+}
 
 // Makes an empty history, and sets aside the memory for all of its slots.
 pub fn PatchyHistory.new(spacing: Spacing, capacity: Capacity) -> PatchyHistory<T> {
@@ -93,6 +103,30 @@ pub fn PatchyHistory.miss(edit self, how_many: Count) fails TooLong {
   @count = end
 }
 
+// Takes back the last `how_many` items, whether they were pushed or missed. A slot that one of them
+// overwrote stands for its earlier position again, but that item is gone, so it's left blank.
+pub fn PatchyHistory.take_back(edit self, how_many: Count) fails TooFewItems {
+  claim fails == (how_many > old @count)
+  claim if fails { identical(self, old self) }
+  claim if succeeds { @count == old @count - how_many and @layout == old @layout }
+
+  // A slot that stood for a position that's taken back is blank, and every other stays as it was.
+  claim if succeeds {
+    every slot in 0..@slots.size {
+      if @layout.is_written_between(slot, @count, old @count) {
+        @slots[slot] is none
+      } else {
+        identical(@slots[slot], (old @slots)[slot])
+      }
+    }
+  }
+
+  count = Count.of(@count - how_many) else fail TooFewItems { asked: how_many, count: @count }
+  blank_between(edit @slots, @layout, count, @count)
+  @slots.truncate(count)
+  @count = count
+}
+
 // Copies of all the kept items, oldest first. Blanks are left out.
 pub fn PatchyHistory.readings<T: Owned + Copy>(self) -> List<Reading<T>> {
   claim every reading in result { @has_reading(reading) }
@@ -133,14 +167,15 @@ pub fn PatchyHistory.nearest<T: Owned + Copy>(
   @readings_at(@layout.nearest(position, @count, @slots.size), how_many)
 }
 
-// The kept positions whose items were missed, oldest first.
+// The kept positions that are blank, oldest first.
 pub fn PatchyHistory.missed(self) -> List<Position> {
   @layout.places(@count).filter(place => @slots[place.slot] is none).map(place => place.position)
 }
 
-// Blanks each slot that's written to as the count goes from `start` to `end`.
+// Blanks each slot that's written to as the count goes from `start` to `end`. The slots may
+// be those of either count.
 fn blank_between<T: Owned>(edit slots: List<T?>, layout: Layout, start: Count, end: Count) {
-  require start <= end, slots.size == min(layout.capacity, start)
+  require start <= end, min(layout.capacity, start) <= slots.size <= min(layout.capacity, end)
   claim slots.size == min(layout.capacity, end)
   claim every slot in 0..slots.size {
     if layout.is_written_between(slot, start, end) {
@@ -172,7 +207,7 @@ fn blank_between<T: Owned>(edit slots: List<T?>, layout: Layout, start: Count, e
     }
   } else {
     for position in first..end {
-      invariant slots.size == min(layout.capacity, position)
+      invariant slots.size == max(min(layout.capacity, position), old slots.size)
       invariant every other in 0..slots.size {
         if layout.is_written_between(other, first, position) {
           slots[other] is none

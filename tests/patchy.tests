@@ -1,6 +1,6 @@
 import json { Json }
 import thinned { Capacity, Count, History, Layout, PatchyHistory, Reading, Spacing }
-import thinned { TooLong, WrongSlotCount }
+import thinned { TooFewItems, TooLong, WrongSlotCount }
 
 // Each item is its own position, so an item under the wrong position shows.
 fn push_next(edit history: PatchyHistory<Int>, how_many: Count) {
@@ -85,6 +85,10 @@ test "the items needn't be ones that can be copied" {
   history.miss(1)
   history.push(Handle { id: 2 })
   expect history.missed() == [1] and history.slots[2]?.id == 2
+
+  history.take_back(1)
+  history.push(Handle { id: 3 })
+  expect history.slots[2]?.id == 3
 }
 
 test "under recent spacing, an outage blanks the newest positions" {
@@ -239,4 +243,92 @@ test "a logger can sleep to the largest count without a blank" {
   var history = pushed(each(:even, :start), each(1, 2, 5, 256), 0)
   _ = sleep_until(edit history, Int.max_value())
   expect history.readings() == at(history.layout.places(history.count).map(place => place.position))
+}
+
+test "an item that's taken back can be pushed again" {
+  var history = PatchyHistory<Text>.new(:even, 5)
+  for item in ["a", "b", "c"] { history.push(item) }
+  history.take_back(1)
+  expect history.count == 2
+  expect history.readings().map(reading => "{reading.position} {reading.item}") == ["0 a", "1 b"]
+
+  history.push("x")
+  expect history.readings().last() == Reading<Text> { position: 2, item: "x" }
+}
+
+test "taking back items that weren't kept only lowers the count" {
+  var history = pushed(:even, 5, 20)
+  history.take_back(3)
+  expect history.count == 17 and history.readings() == at([0, 4, 8, 12, 16])
+}
+
+test "missed items can be taken back, and the result survives a restart" {
+  var history = pushed(:even, 5, 2)
+  history.miss(2)
+  history.take_back(1)
+  expect history.count == 3 and history.readings() == at([0, 1]) and history.missed() == [2]
+
+  history.take_back(1)
+  expect history.missed() == []
+
+  history = restarted(history)
+  push_next(edit history, 7)
+  expect history.readings() == at([0, 2, 4, 6, 8])
+}
+
+test "taking back none, or more than the count, changes nothing" {
+  count = each(3, 0)
+  var history = pushed(:even, 5, count)
+  history.take_back(0)
+  expect history == pushed(:even, 5, count)
+
+  too_many = each(count + 1, Int.max_value())
+  expect history.take_back(too_many) fails TooFewItems { .. }
+  expect history == pushed(:even, 5, count)
+}
+
+test "the error for taking back too many says what was asked, and the count" {
+  var history = pushed(:even, 5, 3)
+  expect history.take_back(4) fails TooFewItems { asked: 4, count: 3 }
+  expect "{TooFewItems { asked: 4, count: 3 }}" == "can't take back 4 items, since the count is 3"
+}
+
+test "taking back every item leaves an empty history, ready for use" {
+  spacing = each(Spacing.all)
+  var history = pushed(spacing, 8, 1000)
+  history.take_back(1000)
+  expect history == pushed(spacing, 8, 0)
+  expect history.count == 0 and history.readings() == [] and history.missed() == []
+
+  push_next(edit history, 8)
+  expect history.readings() == at([0, 1, 2, 3, 4, 5, 6, 7])
+}
+
+test "a restored history can take items back" {
+  var history = restarted(pushed(:start, 8, 1000))
+  history.take_back(400)
+  expect history.count == 600 and history.readings() == at([0, 4, 8, 16, 32, 64, 128, 512])
+  expect history.nearest(900) == at([512])
+}
+
+test "a huge miss is taken back at once" {
+  var history = pushed(each(Spacing.all), 256, 0)
+  count = each(10.pow(18), Int.max_value())
+  history.miss(count)
+  history.take_back(count - 2)
+  expect history.count == 2 and history.readings() == [] and history.missed() == [0, 1]
+}
+
+test "an item that a taken-back one overwrote leaves a blank, and not the wrong item" {
+  var history = pushed(:even, 5, 7)  // Item 6 has overwritten item 3.
+  history.take_back(1)
+  expect history.readings() == at([0, 1, 2, 4]) and history.missed() == [3]
+  expect history.nearest(6) == at([4]) and history.nearest(3) == at([2])
+
+  var retaken = restarted(history)
+  retaken.push(6)
+  expect retaken == pushed(:even, 5, 7)
+
+  history.take_back(2)
+  expect history.readings() == at([0, 1, 2]) and history.missed() == [3]
 }
