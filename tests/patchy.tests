@@ -332,3 +332,100 @@ test "an item that a taken-back one overwrote leaves a blank, and not the wrong 
   history.take_back(2)
   expect history.readings() == at([0, 1, 2]) and history.missed() == [3]
 }
+
+fn positions(history: History<Int>) -> List<Int> {
+  history.readings().map(reading => reading.position)
+}
+
+fn whole_history(layout: Layout, count: Count) -> History<Int> {
+  var whole = History<Int>.new(layout.spacing, layout.capacity)
+  for position in 0..count { whole.push(position) }
+  whole
+}
+
+type Change = push(u8) | miss(u8) | take_back(u8) | restart
+type Changes = List<Change> where it.size <= 20
+
+test "with take-backs, the readings are the kept items that were never missed or overwritten" (
+  spacing: Spacing,
+  capacity: SmallCapacity,
+  changes: Changes,
+  target: Int,
+) {
+  var history = PatchyHistory<Int>.new(spacing, capacity)
+
+  // The model has every position's item, or none if it's gone. No two items are the same.
+  var stream = List<Int?>(), next_item = 0
+  for change in changes {
+    match change {
+      :push(how_many) => for _ in 0..Int(how_many) {
+        history.push(next_item)
+        stream.push(next_item)
+        next_item += 1
+      }
+      :miss(how_many) => {
+        history.miss(Int(how_many))
+        stream.grow_by(Int(how_many), none)
+      }
+      :take_back(how_many) if how_many > stream.size => {
+        expect history.take_back(Int(how_many)) fails TooFewItems { .. }
+      }
+      :take_back(how_many) => {
+        history.take_back(Int(how_many))
+        survivors = Set.of(positions(whole_history(history.layout, stream.size)))
+        stream.truncate(stream.size - how_many)
+        for position in 0..stream.size {
+          if not survivors.has(position) { stream[position] = none }
+        }
+      }
+      :restart => history = restarted(history)
+    }
+
+    whole = whole_history(history.layout, stream.size)
+    expect history.count == stream.size
+    expect history.readings() == found_in(stream, whole.readings())
+    expect history.nearest(target, capacity) == found_in(stream, whole.nearest(target, capacity))
+    expect history.missed() == positions(whole).filter(position => stream[position] is none)
+  }
+}
+
+// The stream's items at the positions of these readings, less those that are gone.
+fn found_in(stream: [Int?], kept: [Reading<Int>]) -> List<Reading<Int>> {
+  kept.filter_map(reading => {
+    some(Reading<Int> { position: reading.position, item: try stream[reading.position] })
+  })
+}
+
+test "taking back items and pushing as many others leaves what pushing only the others does" {
+  before = pushed(each(Spacing.all), each(1, 2, 3, 8, 13), each(0..30))
+  var right = copy before, wrong = copy before
+  for how_many in 1..60 {
+    push_next(edit right, 1)
+    if how_many % 3 == 0 { wrong.miss(1) } else { wrong.push(-1) }
+
+    var retaken = copy wrong
+    retaken.take_back(how_many)
+    expect retaken.readings() == wrong.readings().filter(reading => reading.item != -1)
+
+    push_next(edit retaken, how_many)
+    expect retaken == right
+  }
+}
+
+test "a take-back of any length removes just its own readings, at any count" (
+  spacing: Spacing,
+  capacity: SmallCapacity,
+  counts: (Count, Count, Count),
+) {
+  [start, middle, end] = [counts.0, counts.1, counts.2].sorted() else panic("there are three")
+  layout = Layout { spacing, capacity }
+  slots: List<Int?> = List.filled_by(min(capacity, end), slot => layout.position_in(slot, end))
+  before = PatchyHistory<Int>.restore(layout, end, slots)
+
+  var at_once = copy before, in_pieces = copy before
+  at_once.take_back(end - start)
+  in_pieces.take_back(end - middle)
+  in_pieces.take_back(middle - start)
+  expect at_once.count == start and in_pieces == at_once
+  expect at_once.readings() == before.readings().filter(reading => reading.position < start)
+}
