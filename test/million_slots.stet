@@ -1,5 +1,6 @@
-// Misses items in a buffer of a million slots, all the way to the largest count. It takes a few
-// seconds, and would take hours if a short miss or a sleep looked at each slot.
+// Misses items in a buffer of a million slots, all the way to the largest count, and takes them
+// back. It takes a few seconds, and would take hours if a short miss or a sleep, or taking one
+// back, looked at each slot.
 import thinned { PatchyHistory, Spacing }
 
 const capacity = 1_000_000
@@ -32,6 +33,39 @@ fn check(spacing: Spacing) {
   if readings.size + history.missed().size != capacity { panic("a slot is unaccounted for") }
 }
 
+fn check_take_backs(spacing: Spacing) {
+  deadline = Clock.monotonic() + time_limit
+  var history = PatchyHistory<Int>.new(spacing, capacity)
+
+  // Short take-backs, which start before the buffer is full and go on after it.
+  for _ in 0..rounds {
+    for _ in 0..21 { history.push(history.count) }
+    history.take_back(9)
+    if Clock.monotonic() > deadline { panic("short take-backs are too slow") }
+  }
+
+  history.miss(10.pow(15))
+  for _ in 0..rounds {
+    position = history.layout.next_kept(history.count) else panic("there's more to keep")
+    sleep = position - history.count
+    history.miss(sleep)
+    history.take_back(sleep)
+    history.miss(sleep)
+    history.push(position)
+    if Clock.monotonic() > deadline { panic("taking back a sleep is too slow") }
+  }
+
+  history.miss(Int.max_value() - history.count)
+  for count in [10.pow(16), capacity / 2, 0] {
+    kept = history.readings().filter(reading => reading.position < count)
+    history.take_back(history.count - count)
+    if history.readings() != kept { panic("a take-back left the wrong readings") }
+  }
+}
+
 fn main() {
-  for spacing in Spacing.all { check(spacing) }
+  for spacing in Spacing.all {
+    check(spacing)
+    check_take_backs(spacing)
+  }
 }

@@ -85,7 +85,7 @@ test "whatever is done to a history, it has room for exactly its capacity" (
   }
 }
 
-type PatchyStep = push(u8) | miss(u16) | duplicate | restart(u8)
+type PatchyStep = push(u8) | miss(u16) | take_back(u16) | duplicate | restart(u8)
 type PatchySteps = List<PatchyStep> where it.size <= 6
 
 fn patchy_after(steps: [PatchyStep], take history: PatchyHistory<Item>) -> PatchyHistory<Item> {
@@ -94,6 +94,7 @@ fn patchy_after(steps: [PatchyStep], take history: PatchyHistory<Item>) -> Patch
       match step {
         :push(how_many) => for _ in 0..Int(how_many) { history.push(blank()) }
         :miss(how_many) => history.miss(Int(how_many))
+        :take_back(how_many) => history.take_back(min(Int(how_many), history.count))
         :duplicate => history = List.filled(2, history).remove(0)
         :restart(spare) => {
           var slots = copy history.slots
@@ -127,7 +128,8 @@ test "a history that can miss items has room for exactly its capacity, and a byt
     })
 
     room = held / (item_size + 1)
-    is_copy = steps[..done].filter(step => step is not :push(0) | :miss(0)).last() == :duplicate
+    may_fill = steps[..done].filter(step => step is not :push(0) | :miss(0) | :take_back(_))
+    is_copy = may_fill.last() == :duplicate
     expect if is_copy { room <= capacity } else { room == capacity }
   }
 }
