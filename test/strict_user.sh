@@ -32,6 +32,7 @@ fn use_patchy<T: Owned + Copy>(spacing: Spacing, item: T) -> Text {
   var history = PatchyHistory<T>.new(spacing, 3)
   history.push(item)
   history.miss(Env.args().size)
+  history.take_back(Env.args().size / 2)
   restored = PatchyHistory<T>.restore(history.layout, history.count, history.slots)
   carried_on = PatchyHistory<T>.from_history(History<T>.new(spacing, 3))
   "{restored.readings().size} {restored.nearest(5).size} {carried_on.missed().size}"
