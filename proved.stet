@@ -4,7 +4,7 @@ import ./layout { is_nearer }
 import ./spacing/gap_limit
 import ./thinned { Capacity, Count, History, PatchyHistory, Place, Reading, Spacing }
 
-part proved_patchy
+part proved_patchy, proved_take_back
 
 // Whatever the stream, and however often the history is saved and restored along the way, each
 // reading is the very item that arrived at its position.
@@ -134,6 +134,7 @@ fn laws_for<T: Owned + Copy>(stream: [T]) {
   proof same_count_same_positions(history, history)  // Without this, it's only proved for Int.
   proof nearest_skips_none(history, 0, 1)  // And so is this.
   patchy_laws_for(stream)
+  take_back_laws_for(stream)
 }
 
 // Pushes the whole stream, and restarts at each count that's among the `restarts`.

@@ -1,0 +1,138 @@
+// Laws about taking items back.
+part of proved
+
+// After items are taken back, no answer has a position at or past the count.
+pub fn nothing_is_past_the_count<T: Owned + Copy>(
+  history: PatchyHistory<T>,
+  how_many: Count,
+  target: Int,
+  wanted: Count,
+) -> ProofOnly<Bool> {
+  require how_many <= history.count
+  claim succeeds and result
+
+  count = history.count - how_many
+  var after = copy history
+  after.take_back(how_many)
+  proof_only(
+    after.readings().all(reading => reading.position < count)
+      and after.nearest(target, wanted).all(reading => reading.position < count)
+      and after.missed().all(position => position < count),
+  )
+}
+
+// Taking items back leaves exactly the earlier readings. None is lost, and none appears or moves.
+pub fn earlier_readings_stay<T: Owned + Copy>(
+  history: PatchyHistory<T>,
+  how_many: Count,
+) -> ProofOnly<Bool> {
+  require how_many <= history.count
+  claim succeeds and result
+
+  count = history.count - how_many
+  var after = copy history
+  after.take_back(how_many)
+  proof same_readings_below(after, history)
+  proof_only(
+    identical(after.readings(), history.readings().filter(reading => reading.position < count)),
+  )
+}
+
+// Taking back some items, each of which was pushed or missed, and then pushing as many others
+// leaves the same history as pushing those others in the first place.
+pub fn retaking_leaves_no_trace<T: Owned + Copy>(
+  history: PatchyHistory<T>,
+  mistakes: [T?],
+  others: [T],
+) -> ProofOnly<Bool> {
+  require mistakes.size == others.size, history.count + others.size <= Int.max_value()
+  claim succeeds and result
+
+  var retaken = copy history
+  for at, mistake in mistakes {
+    invariant retaken.count == history.count + at and carries_on(retaken, history)
+
+    if mistake is some(item) { retaken.push(item) } else { retaken.miss(1) }
+  }
+
+  retaken.take_back(mistakes.size)
+
+  var direct = copy history
+  for at, item in others {
+    invariant direct.count == history.count + at and retaken.count == direct.count
+    invariant direct.layout == history.layout and retaken.layout == history.layout
+
+    // They differ only in slots that are still to be overwritten.
+    invariant every slot in 0..direct.slots.size {
+      history.layout.is_written_between(slot, direct.count, history.count + others.size)
+        or identical(retaken.slots[slot], direct.slots[slot])
+    }
+
+    retaken.push(item)
+    direct.push(item)
+  }
+
+  proof_only(identical(retaken, direct))
+}
+
+// Whether the later history differs from the earlier only in slots that were written since.
+spec fn carries_on<T: Owned + Copy>(later: PatchyHistory<T>, earlier: PatchyHistory<T>) -> Bool {
+  later.layout == earlier.layout
+    and later.count >= earlier.count
+    and every slot in 0..earlier.slots.size {
+      later.layout.is_written_between(slot, earlier.count, later.count)
+        or identical(later.slots[slot], earlier.slots[slot])
+    }
+}
+
+// Blanking just the slots that were written since an earlier count leaves the readings below it.
+proof fn same_readings_below<T: Owned + Copy>(earlier: PatchyHistory<T>, later: PatchyHistory<T>) {
+  require carries_on(later, earlier)
+  require every slot in 0..earlier.slots.size {
+    if later.layout.is_written_between(slot, earlier.count, later.count) {
+      earlier.slots[slot] is none
+    }
+  }
+
+  spec below = later.readings().filter(reading => reading.position < earlier.count)
+  claim identical(earlier.readings(), below)
+
+  prove every i in 0..below.size {
+    every j in 0..i { below[j].position < below[i].position }
+  }
+
+  prove every reading in below { earlier.has_reading(reading) }
+  prove every reading in below {
+    any other in earlier.readings() { identical(reading, other) }
+  } by {
+    reading_is_listed(earlier, reading)
+  }
+
+  prove every reading in earlier.readings() { later.has_reading(reading) }
+  prove every reading in earlier.readings() {
+    any other in below { identical(reading, other) }
+  } by {
+    reading_is_listed(later, reading)
+  }
+
+  same_members_sorted(earlier.readings(), below, (a, b) => a.position < b.position)
+}
+
+proof fn reading_is_listed<T: Owned + Copy>(history: PatchyHistory<T>, reading: Reading<T>) {
+  require history.has_reading(reading)
+  claim any other in history.readings() { identical(reading, other) }
+
+  if history.layout.slot_for(reading.position) is some(slot) {
+    places = history.layout.places(history.count)
+    prove any place in places { place.slot == slot }
+    prove any other in history.readings() { other.position == reading.position }
+  }
+}
+
+// Names each of these laws for T, as `laws_for` does the others.
+fn take_back_laws_for<T: Owned + Copy>(stream: [T]) {
+  history = PatchyHistory<T>.new(:even, 1)
+  _ = nothing_is_past_the_count(history, 0, 0, 1)
+  _ = earlier_readings_stay(history, 0)
+  _ = retaking_leaves_no_trace(history, stream.map(item => some(item)), stream)
+}
