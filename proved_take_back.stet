@@ -75,6 +75,50 @@ pub fn retaking_leaves_no_trace<T: Owned + Copy>(
   proof_only(identical(retaken, direct))
 }
 
+pub type Step<T: Owned> = push(T) | miss(Count) | take_back(Count) | restart
+
+// After any mix of pushes, misses, take-backs and restarts, a reading is the item that was last
+// pushed at its position, and that hasn't been taken back. It follows one position, which may be
+// any. A step that's refused is passed over.
+pub fn taken_back_items_stay_gone<T: Owned + Copy>(
+  spacing: Spacing,
+  capacity: Capacity,
+  steps: [Step<T>],
+  position: Count,
+) -> ProofOnly<Bool> {
+  claim terminates
+  claim succeeds and result
+
+  var history = PatchyHistory<T>.new(spacing, capacity)
+  var standing: T? = none  // What was pushed at the position, unless it has been taken back.
+  for step in steps {
+    invariant every slot in 0..history.slots.size {
+      if history.layout.position_in(slot, history.count) == some(position) {
+        history.slots[slot] is none or identical(history.slots[slot], standing)
+      }
+    }
+
+    match step {
+      :push(item) => {
+        if history.count == position { standing = some(item) }
+        history.push(item) catch _ {}
+      }
+      :miss(how_many) => history.miss(how_many) catch _ {}
+      :take_back(how_many) => {
+        history.take_back(how_many) catch _ {}
+        if history.count <= position { standing = none }
+      }
+      :restart => history = patchy_saved_and_restored(history)
+    }
+  }
+
+  proof_only(
+    every reading in history.readings() {
+      reading.position != position or identical(some(reading.item), standing)
+    }
+  )
+}
+
 // Whether the later history differs from the earlier only in slots that were written since.
 spec fn carries_on<T: Owned + Copy>(later: PatchyHistory<T>, earlier: PatchyHistory<T>) -> Bool {
   later.layout == earlier.layout
@@ -135,4 +179,5 @@ fn take_back_laws_for<T: Owned + Copy>(stream: [T]) {
   _ = nothing_is_past_the_count(history, 0, 0, 1)
   _ = earlier_readings_stay(history, 0)
   _ = retaking_leaves_no_trace(history, stream.map(item => some(item)), stream)
+  _ = taken_back_items_stay_gone<T>(:even, 1, [], 0)
 }
