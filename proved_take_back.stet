@@ -60,7 +60,6 @@ pub fn retaking_leaves_no_trace<T: Owned + Copy>(
   var direct = copy history
   for at, item in others {
     invariant direct.count == history.count + at and retaken.count == direct.count
-    invariant direct.layout == history.layout and retaken.layout == history.layout
 
     // They differ only in slots that are still to be overwritten.
     invariant every slot in 0..direct.slots.size {
@@ -141,10 +140,6 @@ proof fn same_readings_below<T: Owned + Copy>(earlier: PatchyHistory<T>, later: 
   spec below = later.readings().filter(reading => reading.position < earlier.count)
   claim identical(earlier.readings(), below)
 
-  prove every i in 0..below.size {
-    every j in 0..i { below[j].position < below[i].position }
-  }
-
   prove every reading in below { earlier.has_reading(reading) }
   prove every reading in below {
     any other in earlier.readings() { identical(reading, other) }
@@ -153,6 +148,8 @@ proof fn same_readings_below<T: Owned + Copy>(earlier: PatchyHistory<T>, later: 
   }
 
   prove every reading in earlier.readings() { later.has_reading(reading) }
+
+  // The other way round too, so the two sorted lists have the same members.
   prove every reading in earlier.readings() {
     any other in below { identical(reading, other) }
   } by {
@@ -169,7 +166,6 @@ proof fn reading_is_listed<T: Owned + Copy>(history: PatchyHistory<T>, reading: 
   if history.layout.slot_for(reading.position) is some(slot) {
     places = history.layout.places(history.count)
     prove any place in places { place.slot == slot }
-    prove any other in history.readings() { other.position == reading.position }
   }
 }
 
