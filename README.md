@@ -40,7 +40,8 @@ kept position to the next or to an end of the stream, has these limits:
   while the count is below capacity × 2^(capacity - 2), which is 34 billion for 32 slots and 262,144
   for 16. After that, gaps can be much wider.
 
-These limits count blanks as kept positions, so after an outage the readings can be farther apart.
+These limits count blanks as kept positions, so after an outage or a take-back the readings can be
+farther apart.
 
 Any capacity is allowed, but under `:recent` and `:start` a small buffer doesn't reach far. After a
 decade (3,650 days) at one item a second, all that it holds is from:
@@ -94,13 +95,15 @@ fn main() {
 }
 ```
 
-A negative number panics in your call of `miss`, so check for a clock that has gone backward.
+A negative number panics in your call of `miss` or `take_back`, so check which way the clock has
+gone, as under Taking items back.
 
 It has all of a `History`'s calls and fields, with these differences:
 
 | `PatchyHistory<T>` | What it does |
 |-|-|
 | `miss(how_many)` | Counts that many items as missed. If the count would pass 2^63 - 1, it fails with `TooLong` and changes nothing. |
+| `take_back(how_many)` | Takes back that many of the last items, pushed or missed. If that's more than the count, it fails with `TooFewItems` and changes nothing. |
 | `readings()`, `nearest(position, how_many = 1)` | They leave out blanks, which don't count toward `how_many`. |
 | `missed()` | Returns the kept positions that are blank, oldest first. |
 | `slots` | It's a `List<T?>`, with none for a blank, and `restore` takes the same. So a slot takes an optional's memory, which is the item's and at most a padded tag. |
@@ -111,6 +114,47 @@ To carry on from what a `History` saved, in this version or an earlier one, writ
 
 A short miss costs about as much as that many pushes. A long one looks at each slot once, which
 takes about 0.1 s for a million slots, however many items were missed.
+
+## Taking items back
+If the clock is set back, or a reading has to be taken again, `take_back` lowers a `PatchyHistory`'s
+count. You keep each reading from before the new count, and the next item goes at that count.
+
+```stet
+import me/thinned { PatchyHistory }
+
+// Files a sample where the clock says that it's due, whichever way the clock has moved.
+fn log(edit history: PatchyHistory<Text>, due: Int, take sample: Text) {
+  if due < history.count {
+    history.take_back(history.count - due)
+  } else {
+    history.miss(due - history.count)
+  }
+
+  history.push(sample)
+}
+
+fn main() {
+  var history = PatchyHistory<Text>.new(:even, 5)
+  for due in 0..9 { log(edit history, due, "sample {due}") }
+
+  // The clock was fast, and is set back by three samples.
+  log(edit history, 6, "sample 6 again")
+
+  // Prints samples 0, 2 and 4, then "6: sample 6 again", and then "missed [1]".
+  for reading in history.readings() { Console.print("{reading.position}: {reading.item}") }
+  Console.print("missed {history.missed()}")
+
+  // Prints "can't take back 10 items, since the count is 7".
+  log(edit history, -3, "before the start") catch e { Console.print("{e}") }
+}
+```
+
+**It can't bring back what was overwritten.** Above, sample 8 had overwritten sample 1. At the lower
+count that slot stands for position 1 again, so it's blank, and `missed` lists it. Such blanks are
+all overwritten by the time that the count is back where it was. A miss overwrites too, so taking
+back a long one that was made by mistake doesn't return the readings that it blanked.
+
+Taking items back takes about as long as missing those items would.
 
 ## Sleeping
 `layout.next_kept(count)` returns the next position that will be written to a slot, which may be the
@@ -188,6 +232,15 @@ For every spacing, capacity and count:
 - A miss adds to the count, blanks just the slots that now stand for a missed position, and leaves
   the others as they were. It fails only if the count would pass 2^63 - 1, and then changes nothing.
 - One long miss leaves the same history as the same miss in pieces.
+- A take-back lowers the count by that many. It fails only if that's more than the count, and then
+  changes nothing. It blanks just the slots that stood for a position that was taken back and are
+  still in use, and leaves the others as they were.
+- After a take-back, the readings are exactly the earlier ones that are below the new count. No
+  reading, nearest reading or missed position is at or past it.
+- Taking back N items, pushed or missed, and then pushing N others leaves the same history as pushing
+  those others in the first place.
+- After any mix of pushes, misses, take-backs and restarts, each reading is the item that was last
+  pushed at its position, and never one that was taken back.
 - `from_history` keeps the layout, the count and each slot's item.
 - `places_between` returns just the slots whose positions are new since the first count, each once,
   oldest first.
@@ -202,7 +255,7 @@ Where the proofs stop:
 - The proofs about items are checked for histories of Text, Int, F64 and one record, and not for
   every type of item.
 - The laws that follow a whole stream cover up to 2^48 items, which is the most that a list can
-  hold. What each push or miss does is proved at every count.
+  hold. What each push, miss or take-back does is proved at every count.
 - The gap limit is proved in the whole-number form in spacing/gap_limit.stet. That rounds the
   logarithm down, so it's no looser than the formula above.
 
@@ -224,7 +277,8 @@ the calling code.
 - That a history has memory for exactly its capacity, even after it's restored, and a copy for no
   more than that. A list that a call returns takes memory in proportion to its own size.
 - That a huge miss returns, and that short misses and sleeps don't look at each of a million slots.
-  `places_between` is tested likewise.
+  `places_between` and `take_back` are tested likewise.
+- That a long take-back leaves the same history as the same one in pieces.
 - That a program which says `must not panic` and `must terminate` can make every call.
 - The examples on this page of what's kept, and of how far a small buffer reaches. The timings were
   measured once, and aren't tested.

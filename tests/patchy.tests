@@ -333,6 +333,16 @@ test "an item that a taken-back one overwrote leaves a blank, and not the wrong 
   expect history.readings() == at([0, 1, 2]) and history.missed() == [3]
 }
 
+test "README's clock that's set back leaves a blank until the count has caught up" {
+  var history = pushed(:even, 5, 9)
+  history.take_back(3)
+  push_next(edit history, 1)
+  expect history.readings() == at([0, 2, 4, 6]) and history.missed() == [1]
+
+  push_next(edit history, 2)
+  expect history.readings() == at([0, 2, 4, 6, 8]) and history.missed() == []
+}
+
 fn positions(history: History<Int>) -> List<Int> {
   history.readings().map(reading => reading.position)
 }
