@@ -40,8 +40,8 @@ kept position to the next or to an end of the stream, has these limits:
   while the count is below capacity × 2^(capacity - 2), which is 34 billion for 32 slots and 262,144
   for 16. After that, gaps can be much wider.
 
-These limits count blanks as kept positions, so after an outage or a take-back the readings can be
-farther apart.
+The table and these limits are about kept positions. After an outage or a take-back, some of those
+are blank, so the readings can be farther apart, and the first or the newest can be missing.
 
 Any capacity is allowed, but under `:recent` and `:start` a small buffer doesn't reach far. After a
 decade (3,650 days) at one item a second, all that it holds is from:
@@ -211,53 +211,62 @@ now blank, each once, with the position that it now stands for, oldest first. Th
 save the new count, or a crash could leave an old item under a missed position.
 
 ## What's proved
-For every spacing, capacity and count:
-- Each reading is the very item that was pushed at its position. A `History`'s `readings` returns one
-  for each filled slot, oldest first. That holds however often the history is saved, restored and
-  pushed to again.
-- The positions depend only on the spacing, the capacity and the count.
-- Each position goes in the slot that slot_order.stet defines. That file is the storage format, so
-  slots that one version saved can be read by the next for as long as it's left alone.
+These hold for every spacing, capacity and count. No call panics, given arguments in their types'
+ranges and enough memory.
+
+Which positions are kept:
+- They depend only on the spacing, the capacity and the count.
+- Every position is kept until the buffer is full, and never more of them than its capacity.
+- `:even` and `:start` keep the first position, and `:recent` keeps the newest.
+- In a full buffer, every gap keeps to its limit under Spacings. For `:recent` and `:start` with
+  fewer than 64 slots, that's only while the count is below capacity × 2^(capacity - 2).
+- Each position goes in the slot that slot_order.stet defines. So slots that one version saved can
+  be read by the next, for as long as that file is left alone.
+- `next_kept` returns the first position from the count on that has a slot, or none if there isn't
+  one.
+- `places_between` returns just the slots that were due to be written between its two counts, each
+  once, oldest position first.
+
+A `History` has a reading at each kept position. **In a `PatchyHistory`, any kept position may be
+blank,** even the first or the newest, so the rules above don't promise a reading there.
+
+Pushing, reading and restoring:
+- Each reading is the very item that was last pushed at its position, and never one that was taken
+  back. That holds after any mix of pushes, misses, take-backs and restarts.
 - A push writes at most one slot and leaves the others as they were, so no item moves.
-- The buffer drops nothing until it's full, and never has more items than its capacity.
-- `:even` and `:start` keep the first item, and `:recent` keeps the newest.
-- Under `:even`, every gap in a full buffer is less than 2 × count / capacity.
-- Under `:recent` and `:start`, every gap in a full buffer keeps to the limit under Spacings: always
-  with 64 slots or more, and with fewer while the count is below capacity × 2^(capacity - 2).
+- `readings` returns every item that's in a slot, oldest first.
 - `nearest` returns as many readings as were asked for, or all that there are, and leaves out none
   that's nearer.
-- `restore` accepts exactly the right number of slots, and keeps what it's given.
-- After any mix of pushes, misses and restarts, a `PatchyHistory`'s readings are exactly those of a
-  `History` that got every item, less the missed ones, and `missed` lists the positions of those.
-- A miss adds to the count, blanks just the slots that now stand for a missed position, and leaves
-  the others as they were. It fails only if the count would pass 2^63 - 1, and then changes nothing.
+- `restore` accepts exactly the right number of slots, and keeps what it's given. `from_history`
+  keeps the layout, the count and each item.
+
+Missing items:
+- A miss adds to the count, and blanks just the slots that its items would have been written to. It
+  fails only if the count would pass 2^63 - 1, and then changes nothing.
+- If nothing has been taken back, the readings are exactly those of a `History` that got every item,
+  less the missed ones. `missed` lists the positions of just those lost readings.
 - One long miss leaves the same history as the same miss in pieces.
-- A take-back lowers the count by that many. It fails only if that's more than the count, and then
-  changes nothing. It blanks just the slots that stood for a position that was taken back and are
-  still in use, and leaves the others as they were.
-- After a take-back, the readings are exactly the earlier ones that are below the new count. No
-  reading, nearest reading or missed position is at or past it.
+- A logger that sleeps until each `next_kept` ends with the readings of one that pushed every item,
+  and no blanks.
+
+Taking items back:
+- A take-back lowers the count by the number that you give. It fails only if that's more than the
+  count, and then changes nothing.
+- It leaves exactly the readings that you had just before it, less those at or past the new count.
+  An older item that had been overwritten doesn't come back, and its position is blank.
+- Afterward, `readings`, `nearest` and `missed` give no position at or past the count.
 - Taking back N items, pushed or missed, and then pushing N others leaves the same history as pushing
   those others in the first place.
-- After any mix of pushes, misses, take-backs and restarts, each reading is the item that was last
-  pushed at its position, and never one that was taken back.
-- `from_history` keeps the layout, the count and each slot's item.
-- `places_between` returns just the slots whose positions are new since the first count, each once,
-  oldest first.
-- `next_kept` returns the first position from the count on that has a slot, and none only if there's
-  no such position. A logger that sleeps until each one ends with the readings of one that pushed
-  every item, and nothing missed.
-- No call panics, given arguments in their types' ranges and enough memory.
 
 Where the proofs stop:
 - Saving is up to you. The proofs suppose that `restore` gets the three fields as they were, and it
   can't tell whether the slots were written with that layout and count.
 - The proofs about items are checked for histories of Text, Int, F64 and one record, and not for
   every type of item.
-- The laws that follow a whole stream cover up to 2^48 items, which is the most that a list can
-  hold. What each push, miss or take-back does is proved at every count.
-- The gap limit is proved in the whole-number form in spacing/gap_limit.stet. That rounds the
-  logarithm down, so it's no looser than the formula above.
+- The rules about a whole stream cover up to 2^48 items, which is the most that a list can hold.
+  What each push, miss or take-back does is proved at every count.
+- The gap limit for `:recent` and `:start` is proved with its logarithm rounded down, which only
+  makes it stricter. It's in spacing/gap_limit.stet.
 
 ## What's checked at run time
 A capacity, count or position that's outside its type's range, such as a capacity of 0, panics in
@@ -277,7 +286,9 @@ the calling code.
 - That a history has memory for exactly its capacity, even after it's restored, and a copy for no
   more than that. A list that a call returns takes memory in proportion to its own size.
 - That a huge miss returns, and that short misses and sleeps don't look at each of a million slots.
-  `places_between` and `take_back` are tested likewise.
+  `take_back` is tested likewise.
+- That `places_between` is quick if the outage is short or the buffer is small. For an outage or a
+  sleep that's longer than the capacity, it looks at every slot.
 - That a long take-back leaves the same history as the same one in pieces.
 - That a program which says `must not panic` and `must terminate` can make every call.
 - The examples on this page of what's kept, and of how far a small buffer reaches. The timings were
