@@ -50,3 +50,44 @@ user. The worst is first.
    bound, but README.md said that it's tested not to look at each slot then.
 8. **The slots of a `PatchyHistory<Int?>` can't be saved as they are.** Stet's JSON and bytes formats
    both refuse a `List<Int??>` when the program is compiled, so such a user has to wrap the item.
+
+## 2027-01-09, at be9be09
+**No bug found.** This review looked where the one above didn't.
+
+- README.md's only-tested rules on favoring an end and on the order of gaps, in 5.7 million cases.
+  That's every count up to 300 × capacity below 64 slots, up to 17 × capacity to 300 slots, and up to
+  5 × capacity to 520, with random counts up to 2^63 - 1 for each.
+- A caller built natively, as JavaScript and as Wasm. All three printed the same over 11,760 steps,
+  at counts around 2^31, 2^32, 2^53 and 2^63.
+- Items that can't be copied and have a cleanup. Over 31,500 pushes, misses and take-backs, each was
+  dropped once, as it left its slot or was refused. Also items of 1 MB, and histories in a history.
+- The tests and demos of three earlier versions, which all pass against today's code.
+- Saved JSON that's cut short, has too many or too few slots, or has a spacing, capacity or count
+  that's out of range. Each is refused with a clear message.
+- A search for the slowest count, at 15 capacities. The worst `places` took 0.1 s for a million slots.
+- `stet release` of the package, and `stet prove deps` in a user's program. Both pass.
+
+### For the owner to decide
+These are in addition to the list above, and none breaks the spec. The worst is first.
+
+1. **A sleeping logger that wakes one item late keeps nothing.** Follow README.md's Sleeping example
+   for 30 days at one item a second, but set the count by the clock, and wake at `next + 1` each time.
+   Under `:even` and `:start`, every push succeeds and there are no readings. One late wake costs
+   two: push 0 to 12 into 5 even slots, miss 4 and push 17. Item 17 is dropped, item 2 is blanked for
+   position 16, and 0, 4, 8 and 12 are left. README.md could say to push a late sample at `next`.
+2. **A stream with a short cycle can be seen at only one point of it.** Kept positions are multiples
+   of ever larger powers of two, and README.md doesn't warn of what follows. Push two sensors in turn
+   into 256 even slots, and after 511 items none of the second's is left. Miss every fourth item for
+   a day, starting with position 0, and there are no readings, though 64,800 were pushed. Starting
+   with position 1, 2 or 3 leaves all 256.
+3. **README.md doesn't tell a `Layout` user what to do when the clock is set back.** With 5 even
+   slots and a count that goes from 7 to 6, `places_between(7, 6)` returns nothing, as documented,
+   and `position_in(3, 6)` then calls item 6 position 3. The slots to blank are those of
+   `places_between(6, 7)`, with the lower count first.
+4. **Asking for one reading can need many times the history's memory.** A program with a
+   `PatchyHistory<u8>` of 4 million slots peaks at 13 MB, and at 131 MB if it calls `nearest` once, or
+   `missed` with nothing missed. That's about 30 bytes a slot while the call runs. README.md gives
+   the time of such calls and the size of their answers, but not this.
+5. **Large buffers can miss much of the far end too.** README.md's table is for day 3,650 alone. On
+   day 971, 64 `:recent` slots have nothing from the first 388 days, which is 40% of the stream. On
+   day 1,165, 64 `:start` slots have nothing from the last third. With 256 slots it's up to 12%.
