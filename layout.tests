@@ -264,7 +264,7 @@ test "an outage blanks each slot once, oldest position first" {
   expect layout.places_between(990, 1000).map(place => (place.slot, place.position))
     == [(1, 992), (4, 996), (0, 999)]
 
-  expect layout.places_between(1000, each(1000, 990, 0)) == []
+  expect layout.places_between(1000, each(1000, 0)) == []
   expect layout.places_between(Int.max_value(), 0) == []
 }
 
@@ -304,4 +304,24 @@ test "an outage's slots are found quickly if either it or the buffer is small" {
   huge = Layout { spacing, capacity: 1 << 48 }
   expect huge.places_between(1 << 50, (1 << 50) + 3).first()?.position == 1 << 50
   expect Layout { spacing, capacity: 256 }.places_between(0, Int.max_value()).size == 256
+}
+
+// Each slot that's now blank, with the position that it stands for.
+fn blanked(spacing: Spacing, capacity: Capacity, before: Count, after: Count) -> List<(Int, Int)> {
+  places = Layout { spacing, capacity }.places_between(before, after)
+  places.map(place => (place.slot, place.position))
+}
+
+test blanked {
+  :even, 5, 7, 6            => [(3, 3)]
+  :even, 5, 9, 6            => [(1, 1), (3, 3)]
+  :even, 5, 17, 7           => [(1, 1), (2, 2), (3, 6)]
+  :even, 5, 7, 3            => []
+  :even, 5, 20, 17          => []
+  :even, 5, 17, 0           => []
+  :even, 5, 7, 7            => []
+  :even, 5, 6, 7            => [(3, 6)]
+  :recent, 8, 1000, 990     => [(1, 928), (4, 988), (0, 989)]
+  :start, 8, 1000, 500      => [(2, 256)]
+  :even, 256, 10.pow(18), 2 => [(1, 1)]
 }
