@@ -38,6 +38,22 @@ pub fn earlier_readings_stay<T: Owned + Copy>(
   )
 }
 
+// When the count goes down, `places_between` lists exactly the slots that taking back blanks in a
+// history with no blanks, in the order of the positions that are then missed.
+pub fn listed_slots_are_the_blanked_ones<T: Owned + Copy>(
+  history: PatchyHistory<T>,
+  how_many: Count,
+) -> ProofOnly<Bool> {
+  require how_many <= history.count, every item in history.slots { item is not none }
+  claim succeeds and result
+
+  var after = copy history
+  after.take_back(how_many)
+  listed = history.layout.places_between(history.count, after.count)
+  blanked = after.layout.places(after.count).filter(place => after.slots[place.slot] is none)
+  proof_only(listed == blanked and listed.map(place => place.position) == after.missed())
+}
+
 // Taking back some items, each of which was pushed or missed, and then pushing as many others
 // leaves the same history as pushing those others in the first place.
 pub fn retaking_leaves_no_trace<T: Owned + Copy>(
@@ -174,6 +190,7 @@ fn take_back_laws_for<T: Owned + Copy>(stream: [T]) {
   history = PatchyHistory<T>.new(:even, 1)
   _ = nothing_is_past_the_count(history, 0, 0, 1)
   _ = earlier_readings_stay(history, 0)
+  _ = listed_slots_are_the_blanked_ones(history, 0)
   _ = retaking_leaves_no_trace(history, stream.map(item => some(item)), stream)
   _ = taken_back_items_stay_gone<T>(:even, 1, [], 0)
 }
