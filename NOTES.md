@@ -1,13 +1,7 @@
 # Notes
 
 ## Open questions
-- What should become of an older item that a taken-back item or miss had overwritten? The ticket
-  doesn't say, and none of its cases has one. With 5 even slots, item 6 overwrites item 3. Push 7
-  and take back 1, and position 3 is kept again (rule 2), but its item is gone, and saving it would
-  change what's saved. Here the slot is left blank, and `missed` lists 3 although it was pushed. So
-  rule 9 doesn't extend to take-backs, and a buffer that has once been full can have such blanks at
-  a count below its capacity. The alternative is to refuse those take-backs, but under recent
-  spacing that's nearly all of them once the buffer is full.
+None.
 
 ## Rules that must always hold
 1. Every item that I get back comes with the exact position at which I added it, even after I
@@ -30,12 +24,14 @@
 10. One long miss leaves the same history as the same miss in pieces.
 11. Sleeping until the next kept position never loses a reading.
 12. A miss takes time that's bounded by the capacity, however long it is, and a short one costs
-    about as much as that many pushes. The same goes for listing the slots that an outage blanks.
-    Taking items back takes about as long as missing those items would.
+    about as much as that many pushes. The same goes for listing the slots that an outage or a
+    take-back blanks. Taking items back takes about as long as missing those items would.
 13. After I take items back, no reading has a position at or past the count. I keep every earlier
     reading that I had, and an item that I took back never comes back under any position.
 14. Taking back N items and then pushing N others leaves the same history as pushing those others
     in the first place.
+15. When the count goes down, the slots listed as blank are exactly those that taking back would
+    blank in a history with no blanks.
 
 ## Other rules
 - Under even and start spacing, the latest items are thinned first, so a gap is never narrower than
@@ -45,6 +41,8 @@
   what even spacing does.
 - A copy of a history that isn't full sets aside the rest of its memory when it next fills a slot.
 - Missing no items succeeds even at the largest count.
+- A take-back isn't refused for what its items or misses overwrote. That stays gone, and its position
+  is listed as missed, even at a count below the capacity.
 - Taking back more items than the count fails, and changes nothing.
 - A history keeps the memory for all of its slots when items are taken back.
 - There's no next kept position if it would be 2^63 - 1 or more, since no item can be pushed there.

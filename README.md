@@ -205,10 +205,12 @@ a slot and the count together, since a slot that's ahead of its count or behind 
 wrong position. If you can't, write the slot and then the count. After a crash, only the slot
 `slot_for(count)` is then in doubt, so skip it until the next item has overwritten it.
 
-After an outage, `places_between(before, after)` takes the two counts and returns the slots that are
-now blank, each once, with the position that it now stands for, oldest first. There are none unless
-`after` is above `before`. Its time is bounded as a miss's is. Mark those slots as blank before you
-save the new count, or a crash could leave an old item under a missed position.
+`places_between(before, after)` takes two counts and returns the slots that are now blank, each once,
+with the position that it now stands for, oldest first. If the count went up, they're the slots that
+the missed items would have been written to. If it went down, they're those that a taken-back
+position was written to, and that are still in use. Either way, its time is bounded as a miss's is.
+Mark those slots as blank before you save the new count, or a crash could leave an item under the
+wrong position.
 
 ## What's proved
 These hold for every spacing, capacity and count. No call panics, given arguments in their types'
@@ -224,8 +226,8 @@ Which positions are kept:
   be read by the next, for as long as that file is left alone.
 - `next_kept` returns the first position from the count on that has a slot, or none if there isn't
   one.
-- `places_between` returns just the slots that were due to be written between its two counts, each
-  once, oldest position first.
+- `places_between` returns just the slots that were due to be written between its two counts and are
+  in use at the second, each once, with its position at that count, oldest first.
 
 A `History` has a reading at each kept position. **In a `PatchyHistory`, any kept position may be
 blank,** even the first or the newest, so the rules above don't promise a reading there.
@@ -254,6 +256,8 @@ Taking items back:
   count, and then changes nothing.
 - It leaves exactly the readings that you had just before it, less those at or past the new count.
   An older item that had been overwritten doesn't come back, and its position is blank.
+- When the count goes down, `places_between` lists exactly the slots that a take-back blanks in a
+  history with no blanks.
 - Afterward, `readings`, `nearest` and `missed` give no position at or past the count.
 - Taking back N items, pushed or missed, and then pushing N others leaves the same history as pushing
   those others in the first place.
@@ -287,8 +291,8 @@ the calling code.
   more than that. A list that a call returns takes memory in proportion to its own size.
 - That a huge miss returns, and that short misses and sleeps don't look at each of a million slots.
   `take_back` is tested likewise.
-- That `places_between` is quick if the outage is short or the buffer is small. For an outage or a
-  sleep that's longer than the capacity, it looks at every slot.
+- That `places_between` is quick if its counts are close or the buffer is small. If they're more than
+  the capacity apart, either way, it looks at every slot.
 - That a long take-back leaves the same history as the same one in pieces.
 - That a program which says `must not panic` and `must terminate` can make every call.
 - The examples on this page of what's kept, and of how far a small buffer reaches. The timings were

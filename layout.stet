@@ -119,9 +119,51 @@ pub fn Layout.places(self, count: Count) -> List<Place> {
   places
 }
 
-// The slots that are written to as the count goes from `before` to `after`, each with the last
-// position that goes in it, oldest first. If those items were missed, these slots are now blank.
+// The slots that are blank once the count has gone from `before` to `after`, either up by missing
+// items or down by taking them back. Each comes with the position that it now stands for, oldest
+// first.
 pub fn Layout.places_between(self, before: Count, after: Count) -> List<Place> {
+  spec lower = min(before, after)
+  spec higher = max(before, after)
+  claim every place in result {
+    @is_written_between(place.slot, lower, higher)
+      and @position_in(place.slot, after) == some(place.position)
+  }
+
+  claim every slot in 0..min(@capacity, after) {
+    if @is_written_between(slot, lower, higher) {
+      any place in result { place.slot == slot }
+    }
+  }
+
+  claim every i in 0..result.size {
+    every j in 0..i { result[j].position < result[i].position }
+  }
+
+  if before <= after { return @places_written(before, after) }
+
+  // Each slot goes back to an earlier position, unless it's no longer in use.
+  var places = @places_written(after, before).filter_map(place => {
+    some(Place { ..place, position: try @position_in(place.slot, after) })
+  })
+
+  // No two slots have the same position, so the sort leaves no ties.
+  prove every i in 0..places.size {
+    every j in 0..i { places[j].slot != places[i].slot }
+  }
+
+  prove every place in places { @slot_for(place.position) == some(place.slot) }
+  prove every i in 0..places.size {
+    every j in 0..i { places[j].position != places[i].position }
+  }
+
+  places.sort_by_int(place => place.position)
+  places
+}
+
+// The slots that are written to as the count goes up from `before` to `after`, each with the last
+// position that goes in it, oldest first.
+fn Layout.places_written(self, before: Count, after: Count) -> List<Place> {
   claim every place in result {
     place.position >= before and @position_in(place.slot, after) == some(place.position)
   }

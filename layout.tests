@@ -325,3 +325,27 @@ test blanked {
   :start, 8, 1000, 500      => [(2, 256)]
   :even, 256, 10.pow(18), 2 => [(1, 1)]
 }
+
+test "a take-back blanks the slots in use that its items were written to" {
+  layout = Layout { spacing: each(Spacing.all), capacity: each(1, 2, 3, 5, 8, 17) }
+  for after in 0..70 {
+    var written = Set<Int>()
+    for position in after..after + 70 {
+      if layout.slot_for(position) is some(slot) { written.add(slot) }
+      expect layout.places_between(position + 1, after)
+        == layout.places(after).filter(place => written.has(place.slot))
+    }
+  }
+}
+
+test "a take-back's slots are found quickly if either it or the buffer is small" {
+  spacing = each(Spacing.all)
+  huge = Layout { spacing, capacity: 1 << 48 }
+  expect huge.places_between((1 << 50) + 3, 1 << 50)
+    .any(place => huge.slot_for(1 << 50) == place.slot)
+
+  small = Layout { spacing, capacity: 256 }
+  kept = small.places(Int.max_value())
+  expect small.places_between(Int.max_value(), 256)
+    == small.places(256).filter(place => not kept.has(place))
+}

@@ -153,9 +153,17 @@ test "an answer holds memory only in proportion to its own size" (
   history = History<Int>.restore(layout, count, List.filled(kept, 0))
   expect fits(kept, bytes_held(() => layout.places(count)))
   expect fits(kept, bytes_held(() => history.readings()))
-  for before in [count / 2, max(count - how_many, 0), max(count - capacity - 1, 0)] {
+  for before in [
+    count / 2,
+    min(count, how_many),
+    max(count - how_many, 0),
+    max(count - capacity - 1, 0),
+  ] {
     blanked = layout.places_between(before, count).size
     expect fits(blanked, bytes_held(() => layout.places_between(before, count)))
+
+    taken_back = layout.places_between(count, before).size
+    expect fits(taken_back, bytes_held(() => layout.places_between(count, before)))
   }
 
   expect fits(nearest, bytes_held(() => layout.nearest(position, count, how_many)))
