@@ -1,7 +1,27 @@
-import thinned { PatchyHistory }
+import thinned { Count, PatchyHistory }
 
 // Files a sample where the clock says that it's due, whichever way the clock has moved.
-fn log(edit history: PatchyHistory<Text>, due: Int, take sample: Text) {
+fn log(edit history: PatchyHistory<Text>, due: Int, limit: Count, take sample: Text) {
+  spec start = old history.count
+  spec is_near = start - limit <= due <= start + limit
+  claim never panics
+  claim if not is_near or due < 0 { fails and identical(history, old history) }
+  claim if is_near and 0 <= due < Int.max_value() { succeeds and history.count == due + 1 }
+  claim if succeeds and history.layout.slot_for(due) is some(slot) {
+    history.slots[slot] == some(old sample)
+  }
+
+  // Whatever the clock says, a reading is only lost if it's within the limit of the count, or
+  // shares its slot with a position that is.
+  claim every slot, item in old history.slots {
+    identical(history.slots.get(slot), some(item))
+      or history.layout.is_written_between(
+        slot,
+        max(start - limit, 0),
+        min(start + limit + 1, Int.max_value()),
+      )
+  }
+
   if due < history.count {
     history.take_back(history.count - due)
   } else {
@@ -13,15 +33,15 @@ fn log(edit history: PatchyHistory<Text>, due: Int, take sample: Text) {
 
 fn main() {
   var history = PatchyHistory<Text>.new(:even, 5)
-  for due in 0..9 { log(edit history, due, "sample {due}") }
+  for due in 0..9 { log(edit history, due, 3, "sample {due}") }
 
   // The clock was fast, and is set back by three samples.
-  log(edit history, 6, "sample 6 again")
+  log(edit history, 6, 3, "sample 6 again")
 
   // Prints samples 0, 2 and 4, then "6: sample 6 again", and then "missed [1]".
   for reading in history.readings() { Console.print("{reading.position}: {reading.item}") }
   Console.print("missed {history.missed()}")
 
   // Prints "can't take back 10 items, since the count is 7".
-  log(edit history, -3, "before the start") catch e { Console.print("{e}") }
+  log(edit history, -3, 10, "before the start") catch e { Console.print("{e}") }
 }

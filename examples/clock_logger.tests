@@ -18,7 +18,7 @@ test "it prints what its comments say" {
 // Logs the samples that are due from 0 up to the count.
 fn logged(spacing: Spacing, capacity: Capacity, count: Count) -> PatchyHistory<Text> {
   var history = PatchyHistory<Text>.new(spacing, capacity)
-  for due in 0..count { log(edit history, due, "{due}") }
+  for due in 0..count { log(edit history, due, 0, "{due}") }
   history
 }
 
@@ -28,11 +28,11 @@ test "one wrong clock reading after 30 days is refused, and costs nothing" {
   var history = logged(spacing, 256, 2_592_000)
   before = copy history
   for wrong in [0, 34_128_000] {
-    expect log(edit history, wrong, "wrong") fails _
+    expect log(edit history, wrong, 3600, "wrong") fails _
     expect history == before
   }
 
-  log(edit history, 2_592_001, "2592001")
+  log(edit history, 2_592_001, 3600, "2592001")
   missed: List<Int> = if spacing == :recent { [2_592_000] } else { [] }
   expect history.missed() == missed and history.readings().size == 256 - missed.size
   expect history.readings().all(reading => reading.item == "{reading.position}")
