@@ -32,6 +32,8 @@ None.
     in the first place.
 15. When the count goes down, the slots listed as blank are exactly those that taking back would
     blank in a history with no blanks.
+16. README.md's logger refuses a due position that's more than my limit from the count, either way,
+    and then changes nothing.
 
 ## Other rules
 - Under even and start spacing, the latest items are thinned first, so a gap is never narrower than

@@ -83,11 +83,10 @@ fn main() {
   var saved = PatchyHistory<Text>.new(:even, 5)
   for n in 0..6 { saved.push("sample {n}") }
 
-  // The power fails. When it's back, the clock says that sample 13 is due.
-  due = 13
+  // The power fails, and seven samples are missed.
   var history = PatchyHistory<Text>.restore(saved.layout, saved.count, saved.slots)
-  history.miss(due - history.count)
-  for n in due..17 { history.push("sample {n}") }
+  history.miss(7)
+  for n in 13..17 { history.push("sample {n}") }
 
   // Prints positions 0, 4 and 16, each with its sample, and then "missed [8, 12]".
   for reading in history.readings() { Console.print("{reading.position}: {reading.item}") }
@@ -95,8 +94,8 @@ fn main() {
 }
 ```
 
-A negative number panics in your call of `miss` or `take_back`, so check which way the clock has
-gone, as under Taking items back.
+**Don't give `miss` or `take_back` a number that comes straight from a clock.** One wrong reading
+could wipe the history, and a negative number panics in your call. Use `log`, under Taking items back.
 
 It has all of a `History`'s calls and fields, with these differences:
 
@@ -120,10 +119,23 @@ If the clock is set back, or a reading has to be taken again, `take_back` lowers
 count. You keep each reading from before the new count, and the next item goes at that count.
 
 ```stet
-import me/thinned { PatchyHistory }
+import me/thinned { Count, PatchyHistory }
 
-// Files a sample where the clock says that it's due, whichever way the clock has moved.
-fn log(edit history: PatchyHistory<Text>, due: Int, take sample: Text) {
+data ClockJump { due: Int, count: Count, limit: Count }
+
+ClockJump is Shown {
+  fn text(self) -> Text {
+    "the clock says that sample {@due} is due, which is more than {@limit} from the count, {@count}"
+  }
+}
+
+// Files a sample where the clock says that it's due, whichever way the clock has moved. If that's
+// more than `limit` from the count, it fails and changes nothing.
+fn log(edit history: PatchyHistory<Text>, due: Int, limit: Count, take sample: Text) {
+  if (i128(due) - history.count).abs() > limit {
+    fail ClockJump { due, count: history.count, limit }
+  }
+
   if due < history.count {
     history.take_back(history.count - due)
   } else {
@@ -134,22 +146,33 @@ fn log(edit history: PatchyHistory<Text>, due: Int, take sample: Text) {
 }
 
 fn main() {
+  limit = 3
   var history = PatchyHistory<Text>.new(:even, 5)
-  for due in 0..9 { log(edit history, due, "sample {due}") }
+  for due in 0..9 { log(edit history, due, limit, "sample {due}") }
+
+  // Prints "the clock says that sample 0 is due, which is more than 3 from the count, 9".
+  log(edit history, 0, limit, "at the wrong time") catch e { Console.print("{e}") }
 
   // The clock was fast, and is set back by three samples.
-  log(edit history, 6, "sample 6 again")
+  log(edit history, 6, limit, "sample 6 again")
 
   // Prints samples 0, 2 and 4, then "6: sample 6 again", and then "missed [1]".
   for reading in history.readings() { Console.print("{reading.position}: {reading.item}") }
   Console.print("missed {history.missed()}")
-
-  // Prints "can't take back 10 items, since the count is 7".
-  log(edit history, -3, "before the start") catch e { Console.print("{e}") }
 }
 ```
 
-**It can't bring back what was overwritten.** Above, sample 8 had overwritten sample 1. At the lower
+**A wrong jump that's within the limit still costs readings,** since it looks like a real one. Going
+back drops the readings that it passes, and going ahead blanks the slots of the positions that it
+skips. So choose the smallest limit that covers your usual outages and corrections.
+
+After a real outage that's longer than the limit, every sample is refused until you act. First make
+sure of the time some other way, such as from a time server or a person. Then call `log` once with a
+limit that covers the distance from the error's `count` to its `due`, and go back to your usual limit.
+The same goes for a clock that really was set back that far. Don't raise the limit just because a
+call failed, or it protects nothing.
+
+**A take-back can't bring back what was overwritten.** Above, sample 8 had overwritten sample 1. At the lower
 count that slot stands for position 1 again, so it's blank, and `missed` lists it. Such blanks are
 all overwritten by the time that the count is back where it was. A miss overwrites too, so taking
 back a long one that was made by mistake doesn't return the readings that it blanked.
@@ -262,6 +285,11 @@ Taking items back:
 - Taking back N items, pushed or missed, and then pushing N others leaves the same history as pushing
   those others in the first place.
 
+The programs on this page, whose claims are in examples/:
+- `log` refuses a sample that's due more than the limit from the count, or before the start, and then
+  changes nothing. It files any other at its position, up to the last that can be counted. Whatever
+  the clock says, a call only changes slots that positions within the limit of the count go in.
+
 Where the proofs stop:
 - Saving is up to you. The proofs suppose that `restore` gets the three fields as they were, and it
   can't tell whether the slots were written with that layout and count.
@@ -295,5 +323,6 @@ the calling code.
   the capacity apart, either way, it looks at every slot.
 - That a long take-back leaves the same history as the same one in pieces.
 - That a program which says `must not panic` and `must terminate` can make every call.
+- That this page shows the programs in examples/ as they are, and that they print what they say.
 - The examples on this page of what's kept, and of how far a small buffer reaches. The timings were
   measured once, and aren't tested.
