@@ -10,7 +10,7 @@ test "it prints what its comments say" {
 test "a logger that wakes one item late every time for 30 days misses nothing" {
   var history = PatchyHistory<Text>.new(each(:even, :start), 256)
   while history.layout.next_kept(history.count) is some(next) and next < 2_592_000 {
-    log_on_waking(edit history, next + 1, "{next + 1}")
+    log_on_waking(edit history, next + 1, 1, "{next + 1}")
   }
 
   expect history.readings().size == 256 and history.missed() == []
