@@ -1,7 +1,10 @@
 # Notes
 
 ## Open questions
-None.
+- Should README.md's sleeping logger take a limit, as its other logger does? A sample that's later
+  than the allowance is to go where the clock says, and no limit was given, so it has none. One clock
+  reading that's far ahead therefore blanks readings, and it then sleeps until the clock gets there.
+  README.md warns of that, and says what test to add.
 
 ## Rules that must always hold
 1. Every item that I get back comes with the exact position at which I added it, even after I
@@ -22,7 +25,8 @@ None.
 9. After any mix of pushes, misses and restarts, my readings are exactly those of a history that got
    every item, less the ones that I missed. An old item never comes back under a missed position.
 10. One long miss leaves the same history as the same miss in pieces.
-11. Sleeping until the next kept position never loses a reading.
+11. Sleeping until the next kept position never loses a reading. With README.md's sleeping logger,
+    nor does waking late by no more than my allowance.
 12. A miss takes time that's bounded by the capacity, however long it is, and a short one costs
     about as much as that many pushes. The same goes for listing the slots that an outage or a
     take-back blanks. Taking items back takes about as long as missing those items would.

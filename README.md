@@ -182,26 +182,50 @@ Taking items back takes about as long as missing those items would.
 ## Sleeping
 `layout.next_kept(count)` returns the next position that will be written to a slot, which may be the
 count itself, or none if there will never be one. It takes a few nanoseconds. A logger can sleep
-until then and lose nothing.
+until then and lose nothing, so long as it files its sample at that position. The positions just after
+it are seldom kept, so a logger that wakes a little late and goes by the clock may keep nothing. Give
+it an allowance that covers how late it can wake.
 
 ```stet
-import me/thinned { PatchyHistory }
+import me/thinned { Count, PatchyHistory, Position }
+
+// Files the sample that was taken on waking, when the clock said `now`. If it's late by no more
+// than the allowance, it goes at the position that was slept for, or else where the clock says.
+fn log_on_waking(edit history: PatchyHistory<Text>, now: Int, allowance: Count, take sample: Text) {
+  next = history.layout.next_kept(history.count) else return
+  if now < next { return }  // It's too early, so the caller goes back to sleep.
+
+  position = if now - next <= allowance { next } else { now }
+  history.miss(position - history.count)
+  history.push(sample)
+}
+
+// A real logger would sleep until this sample is due, and then read its clock. This one always
+// wakes one sample late.
+fn sleep_and_read_clock(until: Position) -> Int { until + 1 }
 
 fn main() {
   decade = 315_360_000
+  allowance = 2
   var history = PatchyHistory<Text>.new(:even, 256)
   while history.layout.next_kept(history.count) is some(next) and next < decade {
-    // A real logger sleeps here, until sample `next` is due.
-    history.miss(next - history.count)
-    history.push("sample {next}")
+    now = sleep_and_read_clock(next)
+    log_on_waking(edit history, now, allowance, "sample {now}")
   }
-
-  history.miss(decade - history.count)
 
   // Prints "256 readings, 0 missed", after waking only 2,839 times.
   Console.print("{history.readings().size} readings, {history.missed().size} missed")
 }
 ```
+
+**A reading's time can then be off by the allowance,** since its sample may have been taken that much
+later than its position says. A wake that's later still counts as an outage, so the position that was
+slept for is missed.
+
+This logger waits for a clock that's behind to catch up, and believes one that's ahead, however far.
+So if your clock can be wrong, refuse a `now` that's more than a limit past `next`, as `log` does, or
+one wrong reading can blank most of the history. Don't measure that limit from the count, since a
+sleep can be of any length. To take samples back after the clock is set back, call `log`.
 
 `:recent` writes every item to a slot, so it never lets a logger sleep.
 
@@ -289,6 +313,9 @@ The programs on this page, whose claims are in examples/:
 - `log` refuses a sample that's due more than the limit from the count, or before the start, and then
   changes nothing. It files any other at its position, up to the last that can be counted. Whatever
   the clock says, a call only changes slots that positions within the limit of the count go in.
+- `log_on_waking` files a sample that's late by no more than the allowance at the position that was
+  slept for, and leaves no new blank. It files a later one where the clock says, up to the last
+  position that can be counted. An early one changes nothing.
 
 Where the proofs stop:
 - Saving is up to you. The proofs suppose that `restore` gets the three fields as they were, and it

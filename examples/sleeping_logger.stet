@@ -1,6 +1,7 @@
-import thinned { Count, PatchyHistory }
+import thinned { Count, PatchyHistory, Position }
 
-// Files the sample that was taken on waking, when the clock said `now`.
+// Files the sample that was taken on waking, when the clock said `now`. If it's late by no more
+// than the allowance, it goes at the position that was slept for, or else where the clock says.
 fn log_on_waking(edit history: PatchyHistory<Text>, now: Int, allowance: Count, take sample: Text) {
   spec slept_for = (old history).layout.next_kept(old history.count)
   claim never panics
@@ -25,19 +26,26 @@ fn log_on_waking(edit history: PatchyHistory<Text>, now: Int, allowance: Count, 
       }
   }
 
-  history.miss(now - history.count)
+  next = history.layout.next_kept(history.count) else return
+  if now < next { return }  // It's too early, so the caller goes back to sleep.
+
+  position = if now - next <= allowance { next } else { now }
+  history.miss(position - history.count)
   history.push(sample)
 }
 
+// A real logger would sleep until this sample is due, and then read its clock. This one always
+// wakes one sample late.
+fn sleep_and_read_clock(until: Position) -> Int { until + 1 }
+
 fn main() {
   decade = 315_360_000
+  allowance = 2
   var history = PatchyHistory<Text>.new(:even, 256)
   while history.layout.next_kept(history.count) is some(next) and next < decade {
-    // A real logger sleeps here, until sample `next` is due.
-    log_on_waking(edit history, next, 1, "sample {next}")
+    now = sleep_and_read_clock(next)
+    log_on_waking(edit history, now, allowance, "sample {now}")
   }
-
-  history.miss(decade - history.count)
 
   // Prints "256 readings, 0 missed", after waking only 2,839 times.
   Console.print("{history.readings().size} readings, {history.missed().size} missed")

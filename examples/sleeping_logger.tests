@@ -16,3 +16,31 @@ test "a logger that wakes one item late every time for 30 days misses nothing" {
   expect history.readings().size == 256 and history.missed() == []
   expect history.readings().all(reading => reading.item == "{reading.position + 1}")
 }
+
+// Each sample names the time that it was taken.
+fn samples_up_to_12() -> PatchyHistory<Text> {
+  var history = PatchyHistory<Text>.new(:even, 5)
+  for position in 0..=12 { history.push("{position}") }
+  history
+}
+
+// The count, the readings and the missed positions after a sleep until 16, with an allowance of 2.
+fn after_waking(now: Int) -> (Int, List<(Position, Text)>, List<Int>) {
+  var history = samples_up_to_12()
+  log_on_waking(edit history, now, 2, "{now}")
+  readings = history.readings().map(reading => (reading.position, reading.item))
+  (history.count, readings, history.missed())
+}
+
+test after_waking {
+  16 => (17, [(0, "0"), (4, "4"), (8, "8"), (12, "12"), (16, "16")], [])
+  18 => (17, [(0, "0"), (4, "4"), (8, "8"), (12, "12"), (16, "18")], [])
+  19 => (20, [(0, "0"), (4, "4"), (8, "8"), (12, "12")], [16])
+  24 => (25, [(0, "0"), (4, "4"), (8, "8"), (24, "24")], [16])
+}
+
+test "an early wake, or a clock that's behind, changes nothing" {
+  var history = samples_up_to_12()
+  log_on_waking(edit history, each(15, 13, 12, 0, Int.min_value()), 2, "early")
+  expect history == samples_up_to_12()
+}
