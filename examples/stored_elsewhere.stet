@@ -1,4 +1,37 @@
-import thinned { Layout }
+import thinned { Count, Layout, Position, Reading, Slot }
+
+// Stands in for your storage, with none for a blank slot. Its power fails after `writes_left`
+// writes.
+data Flash { layout: Layout, count: Count, slots: List<Text?>, writes_left: Count }
+  where slots.size == layout.capacity
+
+data PowerCut {}
+
+fn Flash.write(edit self, slot: Slot, take item: Text?) {
+  @writes_left = Count.of(@writes_left - 1) else fail PowerCut {}
+  @slots[slot] = item
+}
+
+fn Flash.save_count(edit self, count: Count) {
+  @writes_left = Count.of(@writes_left - 1) else fail PowerCut {}
+  @count = count
+}
+
+// Moves the count to `due`, up or down, and stores the item there if there is one.
+fn store(edit flash: Flash, due: Position, take item: Text?) {
+  for place in flash.layout.places_between(flash.count, due) { flash.write(place.slot, none) }
+  if item is none { return flash.save_count(due) }
+
+  if flash.layout.slot_for(due) is some(slot) { flash.write(slot, item) }
+  flash.save_count(due + 1)
+}
+
+// The item in a slot, with its position. After a crash, the next item's slot is in doubt.
+fn read_slot(flash: Flash, slot: Int) -> Reading<Text>? {
+  if Position.of(flash.count) is some(next) and flash.layout.slot_for(next) == slot { return none }
+  position = try flash.layout.position_in(slot, flash.count)
+  Reading { position, item: try flash.slots[slot] }
+}
 
 fn main() {
   layout = Layout { spacing: :even, capacity: 5 }
