@@ -19,6 +19,38 @@ fn Flash.save_count(edit self, count: Count) {
 
 // Moves the count to `due`, up or down, and stores the item there if there is one.
 fn store(edit flash: Flash, due: Position, take item: Text?) {
+  spec layout = old flash.layout
+  spec lower = min(old flash.count, due)
+  spec higher = max(old flash.count, due)
+  claim never panics
+  claim flash.layout == layout
+
+  // Wherever the power fails, each reading is one from before, at the same position, or is the new
+  // item at its own. This supposes nothing about the slots, so it holds after other crashes too.
+  claim every slot in 0..layout.capacity {
+    if read_slot(flash, slot) is some(reading) {
+      read_slot(old flash, slot) == some(reading)
+        or (reading.position == due and some(reading.item) == old item)
+    }
+  }
+
+  // Only the item's own slot, and those that are due to be blanked, can lose a reading.
+  claim every slot in 0..layout.capacity {
+    read_slot(flash, slot) == read_slot(old flash, slot)
+      or layout.is_written_between(slot, lower, higher)
+      or (old item is not none and layout.slot_for(due) == some(slot))
+  }
+
+  // If the power lasts, the count is moved and the item can be read.
+  claim if old flash.writes_left >= layout.capacity + 3 { succeeds }
+  claim if succeeds {
+    flash.count == if old item is none { due } else { due + 1 }
+  }
+
+  claim if succeeds and old item is some(stored) and layout.slot_for(due) is some(slot) {
+    read_slot(flash, slot) == some(Reading<Text> { position: due, item: stored })
+  }
+
   for place in flash.layout.places_between(flash.count, due) { flash.write(place.slot, none) }
   if item is none { return flash.save_count(due) }
 

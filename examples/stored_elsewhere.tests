@@ -1,4 +1,5 @@
 import system { FakeStdout }
+import thinned { PatchyHistory, Spacing }
 
 test "it prints what its comments say" {
   var stdout = FakeStdout.new()
@@ -26,4 +27,56 @@ test "a crash at any step of storing an item after a sleep leaves none under the
   store(edit flash, 7, none)
   expect flash.count == 7 and read_slot(flash, 1) is none
   if read_slot(flash, 3) is some(reading) { expect reading == at(6) }
+}
+
+fn readings_in(flash: Flash) -> List<Reading<Text>> {
+  flash.layout.places(flash.count).filter_map(place => read_slot(flash, place.slot))
+}
+
+type Writes = Int where 0 <= it <= 6
+type Move = stay | sleep | miss(u8) | set_back(u8)
+
+data Step { move: Move, has_item: Bool, crash_after: Writes? }
+
+type Steps = List<Step> where it.size <= 40
+type SmallCapacity = Int where 1 <= it <= 20
+
+test "after any mix of pushes, outages, sleeps, set-backs and crashes, each position is right" (
+  spacing: Spacing,
+  capacity: SmallCapacity,
+  steps: Steps,
+) {
+  layout = Layout { spacing, capacity }
+  var flash = Flash { layout, count: 0, slots: List.filled(capacity, some("junk")), writes_left: 0 }
+  for step in steps {
+    due = match step.move {
+      :stay => flash.count
+      :sleep => layout.next_kept(flash.count) else flash.count
+      :miss(how_many) => flash.count + how_many
+      :set_back(how_many) => max(flash.count - how_many, 0)
+    }
+
+    var history =
+      PatchyHistory<Text>.restore(layout, flash.count, copy flash.slots.first_items(flash.count))
+    if due < history.count {
+      history.take_back(history.count - due)
+    } else {
+      history.miss(due - history.count)
+    }
+
+    if step.has_item { history.push("{due}") }
+
+    flash.writes_left = step.crash_after else Int.max_value()
+    var has_crashed = false
+    store(edit flash, due, if step.has_item { "{due}" } else { none }) catch PowerCut(_) {
+      has_crashed = true
+    }
+
+    expect readings_in(flash).all(reading => reading == at(reading.position))
+
+    // Without a crash, the steps do just what a history does.
+    if not has_crashed {
+      expect flash.count == history.count and readings_in(flash) == history.readings()
+    }
+  }
 }
