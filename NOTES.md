@@ -38,6 +38,9 @@
     blank in a history with no blanks.
 16. README.md's logger refuses a due position that's more than my limit from the count, either way,
     and then changes nothing.
+17. If I follow README.md's steps for items stored elsewhere, no item is ever read under another's
+    position, wherever a crash falls. A crash may cost the reading in the slot that was about to be
+    written, besides those that were due to be blanked.
 
 ## Other rules
 - Under even and start spacing, the latest items are thinned first, so a gap is never narrower than

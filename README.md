@@ -247,17 +247,92 @@ fn main() {
 }
 ```
 
-Its `places(count)` and `nearest(position, count, how_many)` return positions with their slots. Save
-a slot and the count together, since a slot that's ahead of its count or behind it is given the
-wrong position. If you can't, write the slot and then the count. After a crash, only the slot
-`slot_for(count)` is then in doubt, so skip it until the next item has overwritten it.
+Its `places(count)` and `nearest(position, count, how_many)` return positions with their slots.
 
 `places_between(before, after)` takes two counts and returns the slots that are now blank, each once,
 with the position that it now stands for, oldest first. If the count went up, they're the slots that
 the missed items would have been written to. If it went down, they're those that a taken-back
 position was written to, and that are still in use. Either way, its time is bounded as a miss's is.
-Mark those slots as blank before you save the new count, or a crash could leave an item under the
-wrong position.
+
+### Steps that survive a crash
+A slot that's ahead of the saved count or behind it is given the wrong position. So follow these steps
+for every push, outage, sleep and clock that's set back. `count` is the count that's saved, and `due`
+is the item's position, which may be above it, below it or the same. If there's no item, `due` is just
+the new count.
+
+1. Mark each slot in `places_between(count, due)` as blank.
+2. If there's an item, and `slot_for(due)` gives it a slot, mark that slot as blank too.
+3. Save the new count, which is `due + 1` if there's an item, and otherwise `due`.
+4. If the item has a slot, write it there.
+
+After a crash, there's nothing to repair and no slot is in doubt. Read the saved count, skip the blank
+slots, and carry on from step 1 with whatever comes next. A crash can cost the reading in the slot that
+was about to be written, besides those that were due to be blanked.
+
+```stet
+import me/thinned { Count, Layout, Position, Reading, Slot }
+
+// Stands in for your storage, with none for a blank slot. The power fails once there are no
+// writes left.
+data Flash { layout: Layout, count: Count, slots: List<Text?>, writes_left: Count }
+  where slots.size == layout.capacity
+
+data PowerCut {}
+
+fn Flash.write(edit self, slot: Slot, take item: Text?) {
+  @writes_left = Count.of(@writes_left - 1) else fail PowerCut {}
+  @slots[slot] = item
+}
+
+fn Flash.save_count(edit self, count: Count) {
+  @writes_left = Count.of(@writes_left - 1) else fail PowerCut {}
+  @count = count
+}
+
+// Moves the count to `due`, up or down, and stores the item there if there is one.
+fn store(edit flash: Flash, due: Position, take item: Text?) {
+  for place in flash.layout.places_between(flash.count, due) {
+    flash.write(place.slot, none)
+  }
+
+  if item is none { return flash.save_count(due) }
+
+  // The slot stays blank while the count changes, so neither count can misplace what's in it.
+  slot = flash.layout.slot_for(due) else return flash.save_count(due + 1)
+  flash.write(slot, none)
+  flash.save_count(due + 1)
+  flash.write(slot, item)
+}
+
+fn read_slot(flash: Flash, slot: Int) -> Reading<Text>? {
+  position = try flash.layout.position_in(slot, flash.count)
+  Reading { position, item: try flash.slots[slot] }
+}
+
+fn main() {
+  layout = Layout { spacing: :even, capacity: 5 }
+  var flash = Flash { layout, count: 0, slots: List.filled(5, none), writes_left: 100 }
+  for due in 0..9 { store(edit flash, due, "sample {due}") }
+
+  // The logger sleeps until 12, and the power fails part of the way through storing that sample.
+  flash.writes_left = 1
+  store(edit flash, 12, "sample 12") catch _ {}
+
+  // Prints positions 0, 2, 4 and 8, each with its sample. Sample 6 was about to be overwritten.
+  for place in layout.places(flash.count) {
+    if read_slot(flash, place.slot) is some(reading) {
+      Console.print("{reading.position}: {reading.item}")
+    }
+  }
+}
+```
+
+Each write has to reach your storage before the next begins. One that's cut short has to leave the
+old value or the new, though a slot may read as blank instead, as it can if it has a checksum. The
+steps believe `due`, so if it comes from a clock, first test it against a limit, as `log` does.
+
+If you've been writing a slot before its count, and may have crashed between the two, blank the slot
+of `next_kept(count)` once before you take up these steps.
 
 ## What's proved
 These hold for every spacing, capacity and count. No call panics, given arguments in their types'
@@ -316,10 +391,16 @@ The programs on this page, whose claims are in examples/:
 - `log_on_waking` files a sample that's late by no more than the allowance at the position that was
   slept for, and leaves no new blank. It files a later one where the clock says, up to the last
   position that can be counted. An early one changes nothing.
+- `store` never leaves an item under another's position, whichever write the power fails at and
+  whatever came before. Each reading is one that was there, at the same position, or is the new item
+  at its own. No reading is lost but those in the item's slot and in the slots that were due to be
+  blanked. If the power lasts, the count moves, and an item that has a slot can be read.
 
 Where the proofs stop:
 - Saving is up to you. The proofs suppose that `restore` gets the three fields as they were, and it
   can't tell whether the slots were written with that layout and count.
+- The proof of `store` is about its stand-in for your storage, whose writes are made in order, and
+  either whole or not at all.
 - The proofs about items are checked for histories of Text, Int, F64 and one record, and not for
   every type of item.
 - The rules about a whole stream cover up to 2^48 items, which is the most that a list can hold.

@@ -1,7 +1,7 @@
 import thinned { Count, Layout, Position, Reading, Slot }
 
-// Stands in for your storage, with none for a blank slot. Its power fails after `writes_left`
-// writes.
+// Stands in for your storage, with none for a blank slot. The power fails once there are no
+// writes left.
 data Flash { layout: Layout, count: Count, slots: List<Text?>, writes_left: Count }
   where slots.size == layout.capacity
 
@@ -51,26 +51,55 @@ fn store(edit flash: Flash, due: Position, take item: Text?) {
     read_slot(flash, slot) == some(Reading<Text> { position: due, item: stored })
   }
 
-  for place in flash.layout.places_between(flash.count, due) { flash.write(place.slot, none) }
+  spec blanks = layout.places_between(flash.count, due)
+  spec var done = 0
+  for place in flash.layout.places_between(flash.count, due) {
+    invariant flash.layout == layout and flash.count == old flash.count
+    invariant every slot in 0..layout.capacity {
+      flash.slots[slot] == (old flash.slots)[slot]
+        or (flash.slots[slot] is none and layout.is_written_between(slot, lower, higher))
+    }
+
+    invariant every i in 0..done { flash.slots[blanks[i].slot] is none }
+
+    flash.write(place.slot, none)
+    spec done += 1
+  }
+
+  // Each slot that's left stands for the same position at both counts.
+  prove every slot in 0..min(layout.capacity, due) {
+    flash.slots[slot] is none
+      or (flash.slots[slot] == (old flash.slots)[slot]
+        and layout.position_in(slot, due) == layout.position_in(slot, flash.count))
+  }
+
   if item is none { return flash.save_count(due) }
 
-  if flash.layout.slot_for(due) is some(slot) { flash.write(slot, item) }
+  // The slot stays blank while the count changes, so neither count can misplace what's in it.
+  slot = flash.layout.slot_for(due) else return flash.save_count(due + 1)
+  flash.write(slot, none)
   flash.save_count(due + 1)
+  flash.write(slot, item)
 }
 
-// The item in a slot, with its position. After a crash, the next item's slot is in doubt.
 fn read_slot(flash: Flash, slot: Int) -> Reading<Text>? {
-  if Position.of(flash.count) is some(next) and flash.layout.slot_for(next) == slot { return none }
   position = try flash.layout.position_in(slot, flash.count)
   Reading { position, item: try flash.slots[slot] }
 }
 
 fn main() {
   layout = Layout { spacing: :even, capacity: 5 }
+  var flash = Flash { layout, count: 0, slots: List.filled(5, none), writes_left: 100 }
+  for due in 0..9 { store(edit flash, due, "sample {due}") }
 
-  // Prints "write item 12 to slot 3". For an item that isn't to be kept, there's no slot.
-  if layout.slot_for(12) is some(slot) { Console.print("write item 12 to slot {slot}") }
+  // The logger sleeps until 12, and the power fails part of the way through storing that sample.
+  flash.writes_left = 1
+  store(edit flash, 12, "sample 12") catch _ {}
 
-  // Prints "slot 3 has item 12", which is still so after 17 items.
-  if layout.position_in(3, 17) is some(position) { Console.print("slot 3 has item {position}") }
+  // Prints positions 0, 2, 4 and 8, each with its sample. Sample 6 was about to be overwritten.
+  for place in layout.places(flash.count) {
+    if read_slot(flash, place.slot) is some(reading) {
+      Console.print("{reading.position}: {reading.item}")
+    }
+  }
 }

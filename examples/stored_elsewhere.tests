@@ -1,10 +1,12 @@
-import system { FakeStdout }
+import system { FakeLog, FakeStdout }
 import thinned { PatchyHistory, Spacing }
 
 test "it prints what its comments say" {
   var stdout = FakeStdout.new()
-  with Console = edit stdout { main() }
-  expect stdout.out.utf8_lossy().lines() == ["write item 12 to slot 3", "slot 3 has item 12"]
+  code = with Console = edit stdout, Log = FakeLog.new() { main() }
+  expect code == 0
+  expect stdout.out.utf8_lossy().lines()
+    == ["0: sample 0", "2: sample 2", "4: sample 4", "8: sample 8"]
 }
 
 // Each item names its own position.
