@@ -12,3 +12,16 @@ test "after a day, each of two sensors has readings from every hour" {
   (sensor, hour) = (each(0, 1), each(0..24))
   expect kept.any(second => second % 2 == sensor and second / 3600 == hour)
 }
+
+type Sensors = Int where 1 <= it <= 16
+
+test "however many sensors take turns, none is left with less than its share of the readings" (
+  spacing: Spacing,
+  sensors: Sensors,
+  rounds: u16,
+) {
+  kept = kept_seconds(spacing, sensors, sensors * rounds)
+  for sensor in 0..sensors {
+    expect kept.count(second => second % sensors == sensor) >= min(rounds, 256 / sensors)
+  }
+}
