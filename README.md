@@ -29,6 +29,8 @@ Positions start at 0. demo/main.stet is a longer example, which compares the spa
 | `:recent` | the newest item | 512 896 960 976 984 992 996 999 |
 | `:start` | the first item | 0 4 8 16 32 64 128 512 |
 
+If your stream repeats, as when sensors take turns, read Streams with a cycle before you choose.
+
 Nothing is dropped until the buffer is full. From then on, a gap, which is the distance from one
 kept position to the next or to an end of the stream, has these limits:
 
@@ -52,6 +54,38 @@ decade (3,650 days) at one item a second, all that it holds is from:
 | 8 | the last 155 days | the first 389 days |
 | 16 | the last 1,320 days | the first 3,107 days |
 | 64 | the last 2,874 days | the first 3,107 days |
+
+### Streams with a cycle
+**Under any spacing, a short cycle can end up being seen at only one point.** As the stream is thinned,
+the positions that are left are multiples of ever larger powers of two. Push two sensors in turn into
+256 `:even` slots, and after 511 items none of the second's is left. Miss every fourth item for a day,
+from position 0, and there are no readings at all.
+
+So make each position stand for one whole turn of the cycle. Either push one item for each turn, which
+holds all of its samples or a summary of them, or give each sensor its own history, as below. A gap
+that comes in every turn is then no item at all, and isn't counted as missed.
+
+```stet
+import me/thinned { Count, History }
+
+// The sensors take turns, one a second, and each has a history of its own. Here a sample is just
+// the second at which it was taken.
+fn log_in_turn(edit histories: [History<Int>], seconds: Count) {
+  for second in 0..seconds { histories[second % histories.size].push(second) }
+}
+
+fn main() {
+  var histories = List.filled_by(2, _ => History<Int>.new(:even, 128))
+  log_in_turn(edit histories, 86_400)
+
+  // Prints "sensor 0 has 128 readings", and the same for sensor 1.
+  for sensor, history in histories {
+    Console.print("sensor {sensor} has {history.readings().size} readings")
+  }
+}
+```
+
+A position now counts turns, so position `p` of sensor `s` is from second 2 × `p` + `s`.
 
 ## Calls
 | `History<T>` | What it does |
@@ -431,6 +465,7 @@ the calling code.
   the capacity apart, either way, it looks at every slot.
 - That a long take-back leaves the same history as the same one in pieces.
 - That a program which says `must not panic` and `must terminate` can make every call.
+- That sensors which take turns, with a history each, all keep their share of the readings.
 - That this page shows the programs in examples/ as they are, and that they print what they say.
 - The examples on this page of what's kept, and of how far a small buffer reaches. The timings were
   measured once, and aren't tested.
