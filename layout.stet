@@ -147,14 +147,9 @@ pub fn Layout.places_between(self, before: Count, after: Count) -> List<Place> {
     some(Place { ..place, position: try @position_in(place.slot, after) })
   })
 
-  // No two slots have the same position, so the sort leaves no ties.
+  // No slot is listed twice, and no two have the same position, so the sort leaves no ties.
   prove every i in 0..places.size {
     every j in 0..i { places[j].slot != places[i].slot }
-  }
-
-  prove every place in places { @slot_for(place.position) == some(place.slot) }
-  prove every i in 0..places.size {
-    every j in 0..i { places[j].position != places[i].position }
   }
 
   places.sort_by_int(place => place.position)

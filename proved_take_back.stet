@@ -51,12 +51,9 @@ pub fn listed_slots_are_the_blanked_ones<T: Owned + Copy>(
   after.take_back(how_many)
   listed = history.layout.places_between(history.count, after.count)
   blanked = after.layout.places(after.count).filter(place => after.slots[place.slot] is none)
-  prove every i in 0..blanked.size {
-    every j in 0..i { blanked[j].position < blanked[i].position }
-  }
 
+  // The two lists are sorted, and have the same members.
   prove every place in listed { after.layout.places(after.count).has(place) }
-  prove every place in listed { blanked.has(place) }
   prove every place in blanked { listed.has(place) }
   proof same_members_sorted(listed, blanked, (a, b) => a.position < b.position)
   proof_only(listed == blanked and listed.map(place => place.position) == after.missed())

@@ -54,6 +54,7 @@ fn store(edit flash: Flash, due: Position, take item: Text?) {
   spec blanks = layout.places_between(flash.count, due)
   spec var done = 0
   for place in flash.layout.places_between(flash.count, due) {
+    // The old count is still saved, so a crash here only leaves some blanks.
     invariant flash.layout == layout and flash.count == old flash.count
     invariant every slot in 0..layout.capacity {
       flash.slots[slot] == (old flash.slots)[slot]
