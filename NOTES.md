@@ -2,9 +2,9 @@
 
 ## Open questions
 - Should README.md's sleeping logger take a limit, as its other logger does? A sample that's later
-  than the allowance is to go where the clock says, and no limit was given, so it has none. One clock
-  reading that's far ahead therefore blanks readings, and it then sleeps until the clock gets there.
-  README.md warns of that, and says what test to add.
+  than the allowance is to go where the clock says, and no limit was given, so it has none. One
+  clock reading that's far ahead therefore blanks readings, and it then sleeps until the clock gets
+  there. README.md warns of that, and says what test to add.
 
 ## Rules that must always hold
 1. Every item that I get back comes with the exact position at which I added it, even after I
@@ -12,8 +12,8 @@
 2. The same spacing, capacity and count always leave the same positions in the same slots, whatever
    the items were.
 3. A kept item never moves. Adding an item writes to one slot at most.
-4. The buffer never outgrows its capacity, in items or in the memory for its slots, and drops nothing
-   until it's full.
+4. The buffer never outgrows its capacity, in items or in the memory for its slots, and drops
+   nothing until it's full.
 5. Under even spacing, no gap is more than 2 × count / capacity once the buffer is full. Here and in
    rule 7, a blank counts as a kept position.
 6. When I ask for the items nearest to a position, no nearer one is left out, and a blank never
@@ -50,8 +50,8 @@
   what even spacing does.
 - A copy of a history that isn't full sets aside the rest of its memory when it next fills a slot.
 - Missing no items succeeds even at the largest count.
-- A take-back isn't refused for what its items or misses overwrote. That stays gone, and its position
-  is listed as missed, even at a count below the capacity.
+- A take-back isn't refused for what its items or misses overwrote. That stays gone, and its
+  position is listed as missed, even at a count below the capacity.
 - Taking back more items than the count fails, and changes nothing.
 - A history keeps the memory for all of its slots when items are taken back.
 - There's no next kept position if it would be 2^63 - 1 or more, since no item can be pushed there.

@@ -56,14 +56,14 @@ decade (3,650 days) at one item a second, all that it holds is from:
 | 64 | the last 2,874 days | the first 3,107 days |
 
 ### Streams with a cycle
-**Under any spacing, a short cycle can end up being seen at only one point.** As the stream is thinned,
-the positions that are left are multiples of ever larger powers of two. Push two sensors in turn into
-256 `:even` slots, and after 511 items none of the second's is left. Miss every fourth item for a day,
-from position 0, and there are no readings at all.
+**Under any spacing, a short cycle can end up being seen at only one point.** As the stream is
+thinned, the positions that are left are multiples of ever larger powers of two. Push two sensors in
+turn into 256 `:even` slots, and after 511 items none of the second's is left. Miss every fourth
+item for a day, from position 0, and there are no readings at all.
 
-So make each position stand for one whole turn of the cycle. Either push one item for each turn, which
-holds all of its samples or a summary of them, or give each sensor its own history, as below. A gap
-that comes in every turn is then no item at all, and isn't counted as missed.
+So make each position stand for one whole turn of the cycle. Either push one item for each turn,
+which holds all of its samples or a summary of them, or give each sensor its own history, as below.
+A gap that comes in every turn is then no item at all, and isn't counted as missed.
 
 ```stet
 import me/thinned { Count, History }
@@ -129,7 +129,7 @@ fn main() {
 ```
 
 **Don't give `miss` or `take_back` a number that comes straight from a clock.** One wrong reading
-could wipe the history, and a negative number panics in your call. Use `log`, under Taking items back.
+could wipe the history, and a negative number panics in your call. Use `log`, which is below.
 
 It has all of a `History`'s calls and fields, with these differences:
 
@@ -202,23 +202,23 @@ skips. So choose the smallest limit that covers your usual outages and correctio
 
 After a real outage that's longer than the limit, every sample is refused until you act. First make
 sure of the time some other way, such as from a time server or a person. Then call `log` once with a
-limit that covers the distance from the error's `count` to its `due`, and go back to your usual limit.
-The same goes for a clock that really was set back that far. Don't raise the limit just because a
-call failed, or it protects nothing.
+limit that covers the distance from the error's `count` to its `due`, and go back to your usual
+limit. The same goes for a clock that really was set back that far. Don't raise the limit just
+because a call failed, or it protects nothing.
 
-**A take-back can't bring back what was overwritten.** Above, sample 8 had overwritten sample 1. At the lower
-count that slot stands for position 1 again, so it's blank, and `missed` lists it. Such blanks are
-all overwritten by the time that the count is back where it was. A miss overwrites too, so taking
-back a long one that was made by mistake doesn't return the readings that it blanked.
+**A take-back can't bring back what was overwritten.** Above, sample 8 had overwritten sample 1. At
+the lower count that slot stands for position 1 again, so it's blank, and `missed` lists it. Such
+blanks are all overwritten by the time that the count is back where it was. A miss overwrites too,
+so taking back a long one that was made by mistake doesn't return the readings that it blanked.
 
 Taking items back takes about as long as missing those items would.
 
 ## Sleeping
 `layout.next_kept(count)` returns the next position that will be written to a slot, which may be the
 count itself, or none if there will never be one. It takes a few nanoseconds. A logger can sleep
-until then and lose nothing, so long as it files its sample at that position. The positions just after
-it are seldom kept, so a logger that wakes a little late and goes by the clock may keep nothing. Give
-it an allowance that covers how late it can wake.
+until then and lose nothing, so long as it files its sample at that position. The positions just
+after it are seldom kept, so a logger that wakes a little late and goes by the clock may keep
+nothing. Give it an allowance that covers how late it can wake.
 
 ```stet
 import me/thinned { Count, PatchyHistory, Position }
@@ -252,13 +252,13 @@ fn main() {
 }
 ```
 
-**A reading's time can then be off by the allowance,** since its sample may have been taken that much
-later than its position says. A wake that's later still counts as an outage, so the position that was
-slept for is missed.
+**A reading's time can then be off by the allowance,** since its sample may have been taken that
+much later than its position says. A wake that's later still counts as an outage, so the position
+that was slept for is missed.
 
 This logger waits for a clock that's behind to catch up, and believes one that's ahead, however far.
-So if your clock can be wrong, refuse a `now` that's more than a limit past `next`, as `log` does, or
-one wrong reading can blank most of the history. Don't measure that limit from the count, since a
+So if your clock can be wrong, refuse a `now` that's more than a limit past `next`, as `log` does,
+or one wrong reading can blank most of the history. Don't measure that limit from the count, since a
 sleep can be of any length. To take samples back after the clock is set back, call `log`.
 
 `:recent` writes every item to a slot, so it never lets a logger sleep.
@@ -283,25 +283,26 @@ fn main() {
 
 Its `places(count)` and `nearest(position, count, how_many)` return positions with their slots.
 
-`places_between(before, after)` takes two counts and returns the slots that are now blank, each once,
-with the position that it now stands for, oldest first. If the count went up, they're the slots that
-the missed items would have been written to. If it went down, they're those that a taken-back
-position was written to, and that are still in use. Either way, its time is bounded as a miss's is.
+`places_between(before, after)` takes two counts and returns the slots that are now blank, each
+once, with the position that it now stands for, oldest first. If the count went up, they're the
+slots that the missed items would have been written to. If it went down, they're those that a
+taken-back position was written to, and that are still in use. Either way, its time is bounded as a
+miss's is.
 
 ### Steps that survive a crash
-A slot that's ahead of the saved count or behind it is given the wrong position. So follow these steps
-for every push, outage, sleep and clock that's set back. `count` is the count that's saved, and `due`
-is the item's position, which may be above it, below it or the same. If there's no item, `due` is just
-the new count.
+A slot that's ahead of the saved count or behind it is given the wrong position. So follow these
+steps for every push, outage, sleep and clock that's set back. `count` is the count that's saved,
+and `due` is the item's position, which may be above it, below it or the same. If there's no item,
+`due` is just the new count.
 
 1. Mark each slot in `places_between(count, due)` as blank.
 2. If there's an item, and `slot_for(due)` gives it a slot, mark that slot as blank too.
 3. Save the new count, which is `due + 1` if there's an item, and otherwise `due`.
 4. If the item has a slot, write it there.
 
-After a crash, there's nothing to repair and no slot is in doubt. Read the saved count, skip the blank
-slots, and carry on from step 1 with whatever comes next. A crash can cost the reading in the slot that
-was about to be written, besides those that were due to be blanked.
+After a crash, there's nothing to repair and no slot is in doubt. Read the saved count, skip the
+blank slots, and carry on from step 1 with whatever comes next. A crash can cost the reading in the
+slot that was about to be written, besides those that were due to be blanked.
 
 ```stet
 import me/thinned { Count, Layout, Position, Reading, Slot }
@@ -415,20 +416,20 @@ Taking items back:
 - When the count goes down, `places_between` lists exactly the slots that a take-back blanks in a
   history with no blanks.
 - Afterward, `readings`, `nearest` and `missed` give no position at or past the count.
-- Taking back N items, pushed or missed, and then pushing N others leaves the same history as pushing
-  those others in the first place.
+- Taking back N items, pushed or missed, and then pushing N others leaves the same history as
+  pushing those others in the first place.
 
 The programs on this page, whose claims are in examples/:
-- `log` refuses a sample that's due more than the limit from the count, or before the start, and then
-  changes nothing. It files any other at its position, up to the last that can be counted. Whatever
-  the clock says, a call only changes slots that positions within the limit of the count go in.
+- `log` refuses a sample that's due more than the limit from the count, or before the start, and
+  then changes nothing. It files any other at its position, up to the last that can be counted.
+  Whatever the clock says, it only changes the slots of positions within the limit of the count.
 - `log_on_waking` files a sample that's late by no more than the allowance at the position that was
   slept for, and leaves no new blank. It files a later one where the clock says, up to the last
   position that can be counted. An early one changes nothing.
-- `store` never leaves an item under another's position, whichever write the power fails at and
-  whatever came before. Each reading is one that was there, at the same position, or is the new item
-  at its own. No reading is lost but those in the item's slot and in the slots that were due to be
-  blanked. If the power lasts, the count moves, and an item that has a slot can be read.
+- `store` never puts an item under another's position, whichever write the power fails at, and
+  however many crashes came before. Each reading is one that was there, at the same position, or is
+  the new item at its own. No reading is lost but those in the item's slot and in the slots that
+  were due to be blanked. If the power lasts, the count moves, and an item with a slot can be read.
 
 Where the proofs stop:
 - Saving is up to you. The proofs suppose that `restore` gets the three fields as they were, and it
@@ -461,8 +462,8 @@ the calling code.
   more than that. A list that a call returns takes memory in proportion to its own size.
 - That a huge miss returns, and that short misses and sleeps don't look at each of a million slots.
   `take_back` is tested likewise.
-- That `places_between` is quick if its counts are close or the buffer is small. If they're more than
-  the capacity apart, either way, it looks at every slot.
+- That `places_between` is quick if its counts are close or the buffer is small. If they're more
+  than the capacity apart, either way, it looks at every slot.
 - That a long take-back leaves the same history as the same one in pieces.
 - That a program which says `must not panic` and `must terminate` can make every call.
 - That sensors which take turns, with a history each, all keep their share of the readings.

@@ -14,6 +14,7 @@ fn log(edit history: PatchyHistory<Text>, due: Int, limit: Count, take sample: T
   spec start = old history.count
   spec is_near = start - limit <= due <= start + limit
   claim never panics
+  claim history.layout == old history.layout
   claim (fails ClockJump) == not is_near
   claim if not is_near or due < 0 { fails and identical(history, old history) }
   claim if is_near and 0 <= due < Int.max_value() { succeeds and history.count == due + 1 }

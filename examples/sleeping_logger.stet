@@ -5,6 +5,7 @@ import thinned { Count, PatchyHistory, Position }
 fn log_on_waking(edit history: PatchyHistory<Text>, now: Int, allowance: Count, take sample: Text) {
   spec slept_for = (old history).layout.next_kept(old history.count)
   claim never panics
+  claim history.layout == old history.layout
 
   // A wake within the allowance leaves no new blank, and an early one changes nothing.
   claim if slept_for is some(next) and now <= next + allowance {
