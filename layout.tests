@@ -190,6 +190,14 @@ fn days_reached(spacing: Spacing, capacity: Capacity) -> Int {
 expect [2, 8, 16, 64].map(capacity => days_reached(:recent, capacity)) == [1, 155, 1320, 2874]
 expect [2, 8, 16, 64].map(capacity => days_reached(:start, capacity)) == [1, 389, 3107, 3107]
 
+test "on other days, 64 slots miss a larger share of the far end" {
+  recent_places = Layout { spacing: :recent, capacity: 64 }.places(971 * 86_400)
+  expect recent_places.first()?.position == 33_554_432  // That's after 388 days.
+
+  start_places = Layout { spacing: :start, capacity: 64 }.places(1165 * 86_400)
+  expect start_places.last()?.position == 67_108_864  // That's on day 777.
+}
+
 test "nearest gives each place with its slot, and just one unless more are asked for" {
   layout = Layout { spacing: :even, capacity: 5 }
   expect layout.nearest(11, 17) == [Place { position: 12, slot: 3 }]

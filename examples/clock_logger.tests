@@ -45,6 +45,18 @@ test "a jump that's past the limit changes nothing, either way" {
   expect history == logged(:even, 5, 9, 3)
 }
 
+test "with a limit of 0, only the sample that's due at the count is filed" {
+  var history = logged(:even, 5, 9, 0)
+  for wrong in [8, 10] {
+    expect log(edit history, wrong, 0, "wrong") fails ClockJump { .. }
+    expect history == logged(:even, 5, 9, 0)
+  }
+
+  log(edit history, 9, 0, "9")
+  expect history.count == 10
+  expect history.readings().map(reading => reading.item) == ["0", "2", "4", "6", "8"]
+}
+
 // The readings and the missed positions after one more sample, from a count of 9.
 fn after_jump(due: Int, limit: Count) -> (List<Text>, List<Int>) {
   var history = logged(:even, 5, 9, 3)

@@ -44,3 +44,24 @@ test "an early wake, or a clock that's behind, changes nothing" {
   log_on_waking(edit history, each(15, 13, 12, 0, Int.min_value()), 2, "early")
   expect history == samples_up_to_12()
 }
+
+test "a clock that's ahead is believed, and the logger then waits for it to get there" {
+  var history = samples_up_to_12()
+  log_on_waking(edit history, 40, 2, "40")
+  expect history.count == 41 and history.missed() == [16, 24, 32]
+  expect history.readings().map(reading => reading.item) == ["0", "8"]
+
+  before = copy history
+  log_on_waking(edit history, 16, 2, "16")
+  expect history == before
+}
+
+test "with one even slot, no wake after the first changes anything" (now: Int) {
+  var history = PatchyHistory<Text>.new(:even, 1)
+  log_on_waking(edit history, 0, 2, "0")
+  expect history.count == 1 and history.slots == ["0"]
+
+  before = copy history
+  log_on_waking(edit history, now, 2, "later")
+  expect history == before
+}

@@ -12,14 +12,14 @@ test "it prints what its comments say" {
 // Each item names its own position.
 fn at(position: Position) -> Reading<Text> { Reading { position, item: "{position}" } }
 
-test "a crash at any step of storing an item after a sleep leaves none under the wrong position" {
-  var flash = Flash {
-    layout: Layout { spacing: :even, capacity: 5 },
-    count: 9,
-    slots: ["0", "8", "2", "6", "4"],
-    writes_left: each(0..=3),
-  }
+// Five even slots after the items 0 to 8.
+fn nine_stored(writes_left: Count) -> Flash {
+  layout = Layout { spacing: :even, capacity: 5 }
+  Flash { layout, count: 9, slots: ["0", "8", "2", "6", "4"], writes_left }
+}
 
+test "a crash at any step of storing an item after a sleep leaves none under the wrong position" {
+  var flash = nine_stored(each(0..=3))
   store(edit flash, 12, "12") catch PowerCut(_) {}
   expect [0, 2, 4, 1].filter_map(slot => read_slot(flash, slot)) == [at(0), at(2), at(4), at(8)]
   if read_slot(flash, 3) is some(reading) { expect reading == at(6) or reading == at(12) }
@@ -33,6 +33,33 @@ test "a crash at any step of storing an item after a sleep leaves none under the
 
 fn readings_in(flash: Flash) -> List<Reading<Text>> {
   flash.layout.places(flash.count).filter_map(place => read_slot(flash, place.slot))
+}
+
+test "one call can set the clock back and store an item" {
+  var flash = nine_stored(100)
+  store(edit flash, 6, "again")
+  expect flash.count == 7 and flash.slots[1] is none
+  expect readings_in(flash) == [at(0), at(2), at(4), Reading<Text> { position: 6, item: "again" }]
+}
+
+test "a crash while the clock is set back loses no earlier item, and brings back no later one" {
+  var flash = nine_stored(each(0..5))
+  expect store(edit flash, 6, "again") fails PowerCut {}
+  expect readings_in(flash).first_items(3) == [at(0), at(2), at(4)]
+  expect flash.count == 9 or (flash.count == 7 and readings_in(flash).size == 3)
+}
+
+test "blanking the next kept position's slot mends an item that was written before its count" {
+  var flash = nine_stored(100)
+  flash.write(3, "12")
+
+  next = flash.layout.next_kept(flash.count) else panic("there's more to keep")
+  expect flash.layout.slot_for(next) == 3
+  flash.write(3, none)
+  expect readings_in(flash) == [at(0), at(2), at(4), at(8)]
+
+  store(edit flash, 12, "12")
+  expect readings_in(flash) == [at(0), at(2), at(4), at(8), at(12)]
 }
 
 type Writes = Int where 0 <= it <= 6

@@ -333,6 +333,35 @@ test "an item that a taken-back one overwrote leaves a blank, and not the wrong 
   expect history.readings() == at([0, 1, 2]) and history.missed() == [3]
 }
 
+test "under recent spacing, taking back one item can leave the newest position blank" {
+  var history = pushed(:recent, 8, 1000)
+  history.take_back(1)
+  expect history.readings() == at([512, 896, 960, 976, 984, 992, 996]) and history.missed() == [998]
+  expect history.nearest(998, 2) == at([996, 992])
+}
+
+test "with one slot, a take-back leaves a blank only under recent spacing" {
+  spacing = each(Spacing.all)
+  var history = pushed(spacing, 1, 3)
+  history.take_back(1)
+  if spacing == :recent {
+    expect history.readings() == [] and history.missed() == [1]
+  } else {
+    expect history.readings() == at([0]) and history.missed() == []
+  }
+}
+
+test "a History that's been taken over can take back items from before that" {
+  var history =
+    PatchyHistory<Int>.from_history(whole_history(Layout { spacing: :even, capacity: 5 }, 17))
+  history.take_back(10)
+  expect history.readings() == at([0, 4]) and history.missed() == [1, 2, 6]
+
+  history.miss(1)
+  push_next(edit history, 1)
+  expect history.count == 9 and history.readings() == at([0, 4, 8]) and history.missed() == [2, 6]
+}
+
 test "README's clock that's set back leaves a blank until the count has caught up" {
   var history = pushed(:even, 5, 9)
   history.take_back(3)
