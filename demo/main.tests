@@ -1,12 +1,9 @@
-import system { FakeLog, FakeStdout }
+import ../tests/console { printed_lines }
 
-test "each spacing is close to the time that it favors" {
-  var stdout = FakeStdout.new()
-  code = with Console = edit stdout, Log = FakeLog.new() { main() }
-  expect code == 0
+test "each spacing is close to the time that it favors" with console {
+  expect main() == 0
 
-  output = stdout.out.utf8_lossy()
-  lines = output.lines()
+  lines = printed_lines()
   expect lines.size == 15
   expect [lines[0], lines[5], lines[10]] == ["even spacing", "recent spacing", "start spacing"]
   expect lines[3] == "  nearest to day 16 at 01:40: 10.0 °C on day 16 at 02:40"

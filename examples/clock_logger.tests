@@ -1,11 +1,9 @@
-import system { FakeLog, FakeStdout }
 import thinned { Capacity, Spacing, TooFewItems }
+import ../tests/console { printed_lines }
 
-test "it prints what its comments say" {
-  var stdout = FakeStdout.new()
-  code = with Console = edit stdout, Log = FakeLog.new() { main() }
-  expect code == 0
-  expect stdout.out.utf8_lossy().lines() == [
+test "it prints what its comments say" with console {
+  expect main() == 0
+  expect printed_lines() == [
     "the clock says that sample 0 is due, which is more than 3 from the count, 9",
     "0: sample 0",
     "2: sample 2",

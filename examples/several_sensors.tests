@@ -1,12 +1,9 @@
-import system { FakeLog, FakeStdout }
 import thinned { PatchyHistory, Spacing }
+import ../tests/console { printed_lines }
 
-test "it prints what its comments say" {
-  var stdout = FakeStdout.new()
-  code = with Console = edit stdout, Log = FakeLog.new() { main() }
-  expect code == 0
-  expect stdout.out.utf8_lossy().lines()
-    == ["sensor 0 has 128 readings", "sensor 1 has 128 readings"]
+test "it prints what its comments say" with console {
+  expect main() == 0
+  expect printed_lines() == ["sensor 0 has 128 readings", "sensor 1 has 128 readings"]
 }
 
 type Sensors = Int where 1 <= it <= 16

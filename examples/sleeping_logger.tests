@@ -1,10 +1,8 @@
-import system { FakeLog, FakeStdout }
+import ../tests/console { printed_lines }
 
-test "it prints what its comments say" {
-  var stdout = FakeStdout.new()
-  code = with Console = edit stdout, Log = FakeLog.new() { main() }
-  expect code == 0
-  expect stdout.out.utf8_lossy().lines() == ["256 readings, 0 missed"]
+test "it prints what its comments say" with console {
+  expect main() == 0
+  expect printed_lines() == ["256 readings, 0 missed"]
 }
 
 test "a logger that wakes one item late every time for 30 days misses nothing" {

@@ -1,12 +1,9 @@
-import system { FakeLog, FakeStdout }
 import thinned { PatchyHistory, Spacing }
+import ../tests/console { printed_lines }
 
-test "it prints what its comments say" {
-  var stdout = FakeStdout.new()
-  code = with Console = edit stdout, Log = FakeLog.new() { main() }
-  expect code == 0
-  expect stdout.out.utf8_lossy().lines()
-    == ["0: sample 0", "2: sample 2", "4: sample 4", "8: sample 8"]
+test "it prints what its comments say" with console {
+  expect main() == 0
+  expect printed_lines() == ["0: sample 0", "2: sample 2", "4: sample 4", "8: sample 8"]
 }
 
 // Each item names its own position.
