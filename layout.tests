@@ -1,3 +1,5 @@
+import ./tests/helpers { SmallCapacity }
+
 test "each slot's position is the last one that was written to it" {
   layout = Layout { spacing: each(Spacing.all), capacity: each(1, 2, 3, 4, 7, 8, 9, 16, 33) }
   var written = Map<Int, Int>()
@@ -18,8 +20,6 @@ fn expect_one_step(layout: Layout, position: Position) {
     expect after == if written == some(slot) { some(position) } else { before }
   }
 }
-
-type SmallCapacity = Int where 1 <= it <= 300
 
 test "an item changes only its own slot" (spacing: Spacing, capacity: SmallCapacity, at: Position) {
   expect_one_step(Layout { spacing, capacity }, at)

@@ -1,3 +1,5 @@
+import ./tests/helpers { SmallCapacity }
+
 // Each item names its own position, so a wrong position shows.
 fn history_of(spacing: Spacing, capacity: Capacity, count: Count) -> History<Text> {
   var history = History<Text>.new(spacing, capacity)
@@ -93,7 +95,6 @@ test "a restored history carries on as if it had never stopped" {
 
 type Step = push(u8) | restart
 type Steps = List<Step> where it.size <= 20
-type SmallCapacity = Int where 1 <= it <= 300
 
 test "restarts at any points change nothing" (
   spacing: Spacing,

@@ -65,11 +65,13 @@ type Move = stay | sleep | miss(u8) | set_back(u8)
 data Step { move: Move, has_item: Bool, crash_after: Writes? }
 
 type Steps = List<Step> where it.size <= 40
-type SmallCapacity = Int where 1 <= it <= 20
+
+// So few that a short run of steps overwrites some of them.
+type FewSlots = Int where 1 <= it <= 20
 
 test "after any mix of pushes, outages, sleeps, set-backs and crashes, each position is right" (
   spacing: Spacing,
-  capacity: SmallCapacity,
+  capacity: FewSlots,
   steps: Steps,
 ) {
   layout = Layout { spacing, capacity }

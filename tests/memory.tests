@@ -3,6 +3,7 @@
 import runtime
 import tasks
 import thinned { Count, History, Layout, PatchyHistory, Spacing }
+import ./helpers { SmallCapacity }
 
 // An item is large, so that the allocator's own few bytes don't add up to one.
 const item_size = 4096
@@ -52,7 +53,6 @@ test "a copy of a new history fills up to its capacity, and no more" {
 // A restart reads its slots into a list of its own, which may have any amount of spare room.
 type Step = push(u8) | duplicate | restart(u8)
 type Steps = List<Step> where it.size <= 6
-type SmallCapacity = Int where 1 <= it <= 300
 
 fn after(steps: [Step], layout: Layout) -> History<Item> {
   var history = History<Item>.new(layout.spacing, layout.capacity)

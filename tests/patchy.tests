@@ -1,6 +1,7 @@
 import json { Json }
 import thinned { Capacity, Count, History, Layout, PatchyHistory, Reading, Spacing }
 import thinned { TooFewItems, TooLong, WrongSlotCount }
+import ./helpers { SmallCapacity }
 
 // Each item is its own position, so an item under the wrong position shows.
 fn push_next(edit history: PatchyHistory<Int>, how_many: Count) {
@@ -152,7 +153,6 @@ test "an item that is itself none isn't a blank" {
 
 type Step = push(u8) | miss(u8) | restart
 type Steps = List<Step> where it.size <= 20
-type SmallCapacity = Int where 1 <= it <= 300
 
 test "the readings are those of a history that got every item, less the missed ones" (
   spacing: Spacing,
