@@ -10,7 +10,7 @@ const item_size = 4096
 
 type Item = [u8; item_size]
 
-fn blank() -> Item { [0; item_size] }
+fn new_item() -> Item { [0; item_size] }
 
 fn memory_left() -> Int { runtime.read(:memory_left) else panic("a limit is set") }
 
@@ -26,7 +26,7 @@ fn bytes_held<T: Owned>(make: concurrent fn() -> T) -> Int {
 
 fn pushed_to(take history: History<Item>, how_many: Int) -> History<Item> {
   for _ in 0..how_many {
-    history.push(blank()) catch _ { panic("the count is small") }
+    history.push(new_item()) catch _ { panic("the count is small") }
   }
 
   history
@@ -38,7 +38,7 @@ fn restored(layout: Layout, count: Int, take slots: List<Item>) -> History<Item>
 
 test "a history that's restored just before it's full has room for its capacity, and no more" {
   layout = Layout { spacing: :even, capacity: 300 }
-  expect bytes_held(() => restored(layout, 299, List.filled(299, blank()))) / item_size == 300
+  expect bytes_held(() => restored(layout, 299, List.filled(299, new_item()))) / item_size == 300
 }
 
 test "a copy of a new history fills up to its capacity, and no more" {
@@ -51,86 +51,83 @@ test "a copy of a new history fills up to its capacity, and no more" {
 }
 
 // A restart reads its slots into a list of its own, which may have any amount of spare room.
-type Step = push(u8) | duplicate | restart(u8)
+type Step = push(u8) | miss(u16) | take_back(u16) | duplicate | restart(u8)
 type Steps = List<Step> where it.size <= 6
 
-fn after(steps: [Step], layout: Layout) -> History<Item> {
-  var history = History<Item>.new(layout.spacing, layout.capacity)
+// The steps that a History can take too.
+type PlainStep = Step where it is :push(_) | :duplicate | :restart(_)
+type PlainSteps = List<PlainStep> where it.size <= 6
+
+data Histories { plain: History<Item>, patchy: PatchyHistory<Item> }
+
+// Takes each step in both kinds of history, or in the one that can. The patchy one may start by
+// taking over a History that has got some items.
+fn after(steps: [Step], layout: Layout, inherited: u8? = none) -> Histories {
+  var plain = History<Item>.new(layout.spacing, layout.capacity)
+  var patchy = if inherited is some(count) {
+    first = History<Item>.new(layout.spacing, layout.capacity)
+    PatchyHistory<Item>.from_history(pushed_to(first, count))
+  } else {
+    PatchyHistory<Item>.new(layout.spacing, layout.capacity)
+  }
+
   for step in steps {
-    history = match step {
-      :push(how_many) => pushed_to(history, Int(how_many))
-      :duplicate => List.filled(2, history).remove(0)
+    match step {
+      :push(how_many) => for _ in 0..Int(how_many) {
+        plain.push(new_item())
+        patchy.push(new_item())
+      }
+      :miss(how_many) => patchy.miss(Int(how_many))
+      :take_back(how_many) => patchy.take_back(min(Int(how_many), patchy.count))
+      :duplicate => {
+        plain = duplicate(plain)
+        patchy = duplicate(patchy)
+      }
       :restart(spare) => {
-        var slots = copy history.slots
-        slots.reserve_exact(Int(spare))
-        restored(layout, history.count, slots)
+        plain = History<Item>.restore(layout, plain.count, with_room(plain.slots, spare))
+        patchy = PatchyHistory<Item>.restore(layout, patchy.count, with_room(patchy.slots, spare))
       }
     }
   }
 
-  history
+  Histories { plain, patchy }
+}
+
+// A real copy, where a plain assignment would only move the value.
+fn duplicate<T: Owned + Copy>(value: T) -> T { List.filled(2, value).remove(0) }
+
+fn with_room<T: Owned + Copy>(slots: [T], spare: u8) -> List<T> {
+  var list = copy slots
+  list.reserve_exact(Int(spare))
+  list
+}
+
+// A copy starts with room for just the items that it has, until a step fills a slot or restarts it.
+fn may_lack_room(steps: [Step]) -> Bool {
+  steps.filter(step => step is not :push(0) | :miss(0) | :take_back(_)).last() == :duplicate
 }
 
 test "whatever is done to a history, it has room for exactly its capacity" (
   spacing: Spacing,
   capacity: SmallCapacity,
-  steps: Steps,
+  steps: PlainSteps,
 ) {
   for done in 0..=steps.size {
-    room = bytes_held(() => after(steps[..done], Layout { spacing, capacity })) / item_size
-
-    // A copy starts with room for just the items that it has.
-    is_copy = steps[..done].filter(step => step != :push(0)).last() == :duplicate
-    expect if is_copy { room <= capacity } else { room == capacity }
+    room = bytes_held(() => after(steps[..done], Layout { spacing, capacity }).plain) / item_size
+    expect if may_lack_room(steps[..done]) { room <= capacity } else { room == capacity }
   }
-}
-
-type PatchyStep = push(u8) | miss(u16) | take_back(u16) | duplicate | restart(u8)
-type PatchySteps = List<PatchyStep> where it.size <= 6
-
-fn patchy_after(steps: [PatchyStep], take history: PatchyHistory<Item>) -> PatchyHistory<Item> {
-  for step in steps {
-    {
-      match step {
-        :push(how_many) => for _ in 0..Int(how_many) { history.push(blank()) }
-        :miss(how_many) => history.miss(Int(how_many))
-        :take_back(how_many) => history.take_back(min(Int(how_many), history.count))
-        :duplicate => history = List.filled(2, history).remove(0)
-        :restart(spare) => {
-          var slots = copy history.slots
-          slots.reserve_exact(Int(spare))
-          history = PatchyHistory<Item>.restore(history.layout, history.count, slots)
-        }
-      }
-    } catch _ {
-      panic("the count is small, and the slots fit it")
-    }
-  }
-
-  history
 }
 
 test "a history that can miss items has room for exactly its capacity, and a byte more a slot" (
   spacing: Spacing,
   capacity: SmallCapacity,
   inherited: u8?,
-  steps: PatchySteps,
+  steps: Steps,
 ) {
   for done in 0..=steps.size {
-    held = bytes_held(() => {
-      start = if inherited is some(count) {
-        PatchyHistory<Item>.from_history(pushed_to(History<Item>.new(spacing, capacity), count))
-      } else {
-        PatchyHistory<Item>.new(spacing, capacity)
-      }
-
-      patchy_after(steps[..done], start)
-    })
-
+    held = bytes_held(() => after(steps[..done], Layout { spacing, capacity }, inherited).patchy)
     room = held / (item_size + 1)
-    may_fill = steps[..done].filter(step => step is not :push(0) | :miss(0) | :take_back(_))
-    is_copy = may_fill.last() == :duplicate
-    expect if is_copy { room <= capacity } else { room == capacity }
+    expect if may_lack_room(steps[..done]) { room <= capacity } else { room == capacity }
   }
 }
 
