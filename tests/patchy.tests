@@ -14,6 +14,13 @@ fn pushed(spacing: Spacing, capacity: Capacity, how_many: Count) -> PatchyHistor
   history
 }
 
+// The History that got the same items, and missed none.
+fn whole_history(spacing: Spacing, capacity: Capacity, count: Count) -> History<Int> {
+  var whole = History<Int>.new(spacing, capacity)
+  for position in 0..count { whole.push(position) }
+  whole
+}
+
 fn at(positions: [Int]) -> List<Reading<Int>> {
   positions.map(position => Reading { position, item: position })
 }
@@ -72,8 +79,7 @@ test "a history that the first version saved can be restored, and then miss item
 
 test "a History becomes the PatchyHistory that got the same items" {
   (spacing, count) = (each(Spacing.all), each(0, 4, 10, 11, 333))
-  var whole = History<Int>.new(spacing, 10)
-  for position in 0..count { whole.push(position) }
+  whole = whole_history(spacing, 10, count)
   expect PatchyHistory<Int>.from_history(whole) == pushed(spacing, 10, count)
 }
 
@@ -151,18 +157,19 @@ test "an item that is itself none isn't a blank" {
   expect history.missed() == [1]
 }
 
-type Step = push(u8) | miss(u8) | restart
+type Step = push(u8) | miss(u8) | take_back(u8) | restart
 type Steps = List<Step> where it.size <= 20
+type ForwardStep = Step where it is not :take_back(_)
+type ForwardSteps = List<ForwardStep> where it.size <= 20
 
 test "the readings are those of a history that got every item, less the missed ones" (
   spacing: Spacing,
   capacity: SmallCapacity,
-  steps: Steps,
+  steps: ForwardSteps,
   target: Int,
   wanted: u8,
 ) {
-  var history = PatchyHistory<Int>.new(spacing, capacity)
-  var whole = History<Int>.new(spacing, capacity), missed = Set<Int>()
+  var history = PatchyHistory<Int>.new(spacing, capacity), missed = Set<Int>()
   for step in steps {
     match step {
       :push(how_many) => push_next(edit history, Int(how_many))
@@ -170,10 +177,11 @@ test "the readings are those of a history that got every item, less the missed o
         for position in history.count..history.count + how_many { missed.add(position) }
         history.miss(Int(how_many))
       }
+      :take_back(_) => panic("it isn't a forward step")
       :restart => history = restarted(history)
     }
 
-    while whole.count < history.count { whole.push(whole.count) }
+    whole = whole_history(spacing, capacity, history.count)
     kept = whole.readings()
     expect history.readings() == kept.filter(reading => not missed.has(reading.position))
     expect history.missed() == kept.map(reading => reading.position).filter(p => missed.has(p))
@@ -352,8 +360,7 @@ test "with one slot, a take-back leaves a blank only under recent spacing" {
 }
 
 test "a History that's been taken over can take back items from before that" {
-  var history =
-    PatchyHistory<Int>.from_history(whole_history(Layout { spacing: :even, capacity: 5 }, 17))
+  var history = PatchyHistory<Int>.from_history(whole_history(:even, 5, 17))
   history.take_back(10)
   expect history.readings() == at([0, 4]) and history.missed() == [1, 2, 6]
 
@@ -376,27 +383,18 @@ fn positions(history: History<Int>) -> List<Int> {
   history.readings().map(reading => reading.position)
 }
 
-fn whole_history(layout: Layout, count: Count) -> History<Int> {
-  var whole = History<Int>.new(layout.spacing, layout.capacity)
-  for position in 0..count { whole.push(position) }
-  whole
-}
-
-type Change = push(u8) | miss(u8) | take_back(u8) | restart
-type Changes = List<Change> where it.size <= 20
-
 test "with take-backs, the readings are the kept items that were never missed or overwritten" (
   spacing: Spacing,
   capacity: SmallCapacity,
-  changes: Changes,
+  steps: Steps,
   target: Int,
 ) {
   var history = PatchyHistory<Int>.new(spacing, capacity)
 
   // The model has every position's item, or none if it's gone. No two items are the same.
   var stream = List<Int?>(), next_item = 0
-  for change in changes {
-    match change {
+  for step in steps {
+    match step {
       :push(how_many) => for _ in 0..Int(how_many) {
         history.push(next_item)
         stream.push(next_item)
@@ -411,7 +409,7 @@ test "with take-backs, the readings are the kept items that were never missed or
       }
       :take_back(how_many) => {
         history.take_back(Int(how_many))
-        survivors = Set.of(positions(whole_history(history.layout, stream.size)))
+        survivors = Set.of(positions(whole_history(spacing, capacity, stream.size)))
         stream.truncate(stream.size - how_many)
         for position in 0..stream.size {
           if not survivors.has(position) { stream[position] = none }
@@ -420,7 +418,7 @@ test "with take-backs, the readings are the kept items that were never missed or
       :restart => history = restarted(history)
     }
 
-    whole = whole_history(history.layout, stream.size)
+    whole = whole_history(spacing, capacity, stream.size)
     expect history.count == stream.size
     expect history.readings() == found_in(stream, whole.readings())
     expect history.nearest(target, capacity) == found_in(stream, whole.nearest(target, capacity))
