@@ -11,39 +11,15 @@ fn check(spacing: Spacing) {
   deadline = Clock.monotonic() + time_limit
   var history = PatchyHistory<Int>.new(spacing, capacity)
 
-  // Short outages, which start before the buffer is full and go on after it.
+  // Short outages and take-backs, which start before the buffer is full and go on after it.
   for _ in 0..rounds {
     history.miss(9)
-    for _ in 0..3 { history.push(history.count) }
-    if Clock.monotonic() > deadline { panic("short misses are too slow") }
+    for _ in 0..24 { history.push(history.count) }
+    history.take_back(9)
+    if Clock.monotonic() > deadline { panic("short misses or take-backs are too slow") }
   }
 
   // After this, even and start spacing sleep for far more items than there are slots.
-  history.miss(10.pow(15))
-  for _ in 0..rounds {
-    position = history.layout.next_kept(history.count) else panic("there's more to keep")
-    history.miss(position - history.count)
-    history.push(position)
-    if Clock.monotonic() > deadline { panic("sleeps are too slow") }
-  }
-
-  history.miss(Int.max_value() - history.count)
-  readings = history.readings()
-  if readings.any(reading => reading.item != reading.position) { panic("an old item came back") }
-  if readings.size + history.missed().size != capacity { panic("a slot is unaccounted for") }
-}
-
-fn check_take_backs(spacing: Spacing) {
-  deadline = Clock.monotonic() + time_limit
-  var history = PatchyHistory<Int>.new(spacing, capacity)
-
-  // Short take-backs, which start before the buffer is full and go on after it.
-  for _ in 0..rounds {
-    for _ in 0..21 { history.push(history.count) }
-    history.take_back(9)
-    if Clock.monotonic() > deadline { panic("short take-backs are too slow") }
-  }
-
   history.miss(10.pow(15))
   for _ in 0..rounds {
     position = history.layout.next_kept(history.count) else panic("there's more to keep")
@@ -52,10 +28,14 @@ fn check_take_backs(spacing: Spacing) {
     history.take_back(sleep)
     history.miss(sleep)
     history.push(position)
-    if Clock.monotonic() > deadline { panic("taking back a sleep is too slow") }
+    if Clock.monotonic() > deadline { panic("sleeping, or taking a sleep back, is too slow") }
   }
 
   history.miss(Int.max_value() - history.count)
+  readings = history.readings()
+  if readings.any(reading => reading.item != reading.position) { panic("an old item came back") }
+  if readings.size + history.missed().size != capacity { panic("a slot is unaccounted for") }
+
   for count in [10.pow(16), capacity / 2, 0] {
     kept = history.readings().filter(reading => reading.position < count)
     history.take_back(history.count - count)
@@ -64,8 +44,5 @@ fn check_take_backs(spacing: Spacing) {
 }
 
 fn main() {
-  for spacing in Spacing.all {
-    check(spacing)
-    check_take_backs(spacing)
-  }
+  for spacing in Spacing.all { check(spacing) }
 }
