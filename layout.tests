@@ -204,16 +204,21 @@ test "nearest gives each place with its slot, and just one unless more are asked
   expect layout.nearest(6, 17, 2).map(place => (place.position, place.slot)) == [(4, 4), (8, 1)]
 }
 
-// Each item names its own position. The power fails after each write, before the count is saved.
-test "if a write's count is lost, only the next item's slot is in doubt" {
+// This is why one blank mends storage whose slots used to be written before their count. Each item
+// names its own position.
+test "an item that's written ahead of the count is misread only in the next kept position's slot" {
   layout = Layout { spacing: each(Spacing.all), capacity: each(1, 5, 64) }
   var flash = Map<Int, Int>()
   for count in 0..1000 {
-    in_doubt = layout.slot_for(count)
-    if in_doubt is some(slot) { flash[slot] = count }
-    for place in layout.places(count) {
-      expect (flash.get(place.slot) == place.position) == (in_doubt != place.slot)
-    }
+    places = layout.places(count)
+    expect places.all(place => flash.get(place.slot) == place.position)
+
+    next = layout.next_kept(count) else continue
+    slot = layout.slot_for(next) else panic("it's kept")
+    var ahead = copy flash
+    ahead[slot] = next
+    expect places.all(place => (ahead.get(place.slot) == place.position) == (place.slot != slot))
+    if next == count { flash = ahead }
   }
 }
 
@@ -271,9 +276,6 @@ test "an outage blanks each slot once, oldest position first" {
   layout = Layout { spacing: :recent, capacity: 8 }
   expect layout.places_between(990, 1000).map(place => (place.slot, place.position))
     == [(1, 992), (4, 996), (0, 999)]
-
-  expect layout.places_between(1000, each(1000, 0)) == []
-  expect layout.places_between(Int.max_value(), 0) == []
 }
 
 test "an outage blanks the slots that its items would have been written to" {
@@ -321,17 +323,20 @@ fn blanked(spacing: Spacing, capacity: Capacity, before: Count, after: Count) ->
 }
 
 test blanked {
-  :even, 5, 7, 6            => [(3, 3)]
-  :even, 5, 9, 6            => [(1, 1), (3, 3)]
-  :even, 5, 17, 7           => [(1, 1), (2, 2), (3, 6)]
-  :even, 5, 7, 3            => []
-  :even, 5, 20, 17          => []
-  :even, 5, 17, 0           => []
-  :even, 5, 7, 7            => []
-  :even, 5, 6, 7            => [(3, 6)]
-  :recent, 8, 1000, 990     => [(1, 928), (4, 988), (0, 989)]
-  :start, 8, 1000, 500      => [(2, 256)]
-  :even, 256, 10.pow(18), 2 => [(1, 1)]
+  :even, 5, 7, 6                 => [(3, 3)]
+  :even, 5, 9, 6                 => [(1, 1), (3, 3)]
+  :even, 5, 17, 7                => [(1, 1), (2, 2), (3, 6)]
+  :even, 5, 7, 3                 => []
+  :even, 5, 20, 17               => []
+  :even, 5, 17, 0                => []
+  :even, 5, 7, 7                 => []
+  :even, 5, 6, 7                 => [(3, 6)]
+  :recent, 8, 1000, 990          => [(1, 928), (4, 988), (0, 989)]
+  :recent, 8, 1000, 1000         => []
+  :recent, 8, 1000, 0            => []
+  :recent, 8, Int.max_value(), 0 => []
+  :start, 8, 1000, 500           => [(2, 256)]
+  :even, 256, 10.pow(18), 2      => [(1, 1)]
 }
 
 test "a take-back blanks the slots in use that its items were written to" {

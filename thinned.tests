@@ -140,16 +140,3 @@ test "restore refuses slots that don't fit the count" {
 }
 
 expect "{WrongSlotCount { expected: 2, found: 1 }}" == "expected 2 filled slots, but found 1"
-
-// Users save slots, so a change to these orders would give their old items the wrong positions.
-test "the order of the slots stays the same from one version to the next" {
-  expect slot_positions(:even) == [0, 512, 1024, 1536, 2048, 2560, 3072, 3584, 4096, 4608]
-  expect slot_positions(:recent) == [4999, 4608, 4992, 4976, 4096, 4960, 4928, 3072, 4984, 4864]
-  expect slot_positions(:start) == [0, 512, 128, 16, 4096, 32, 64, 1024, 8, 256]
-}
-
-fn slot_positions(spacing: Spacing) -> List<Int> {
-  var history = History<Int>.new(spacing, 10)
-  for position in 0..5000 { history.push(position) }
-  history.slots
-}

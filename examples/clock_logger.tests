@@ -70,6 +70,16 @@ test after_jump {
   20, 11 => (["0", "4", "8"], [12, 16])
 }
 
+test "a clock that's set back leaves a blank until the count has caught up" {
+  var history = logged(:even, 5, 9, 3)
+  log(edit history, 6, 3, "6")
+  expect history.readings().map(reading => reading.item) == ["0", "2", "4", "6"]
+  expect history.missed() == [1]
+
+  for due in 7..9 { log(edit history, due, 3, "{due}") }
+  expect history == logged(:even, 5, 9, 3) and history.missed() == []
+}
+
 test "a sample that's due before the start changes nothing, even within the limit" {
   var history = logged(:even, 5, 2, 3)
   expect log(edit history, -1, 3, "wrong") fails TooFewItems { asked: 3, count: 2 }

@@ -3,7 +3,7 @@
 // test.
 import codec
 import sha256
-import thinned { Capacity, Layout, Spacing }
+import thinned { Capacity, History, Layout, Spacing }
 
 // Forty counts from 2 to the largest Int, each about three times the last.
 const counts = List.filled_by(40, n => Int.max_value() / 3.pow(n))
@@ -67,4 +67,16 @@ test after_a_decade {
   :even   => [134_217_728, 268_435_456, 26_214_400, 33_554_432, 67_108_864]
   :recent => [315_327_488, 315_113_472, 309_329_920, 315_359_360, 315_359_488]
   :start  => [1_024, 16_384, 7_340_032, 128, 256]
+}
+
+fn slot_positions(spacing: Spacing) -> List<Int> {
+  var history = History<Int>.new(spacing, 10)
+  for position in 0..5000 { history.push(position) }
+  history.slots
+}
+
+test "the order of the slots stays the same from one version to the next" {
+  expect slot_positions(:even) == [0, 512, 1024, 1536, 2048, 2560, 3072, 3584, 4096, 4608]
+  expect slot_positions(:recent) == [4999, 4608, 4992, 4976, 4096, 4960, 4928, 3072, 4984, 4864]
+  expect slot_positions(:start) == [0, 512, 128, 16, 4096, 32, 64, 1024, 8, 256]
 }

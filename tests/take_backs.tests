@@ -119,16 +119,6 @@ test "a History that's been taken over can take back items from before that" {
   expect history.count == 9 and history.readings() == at([0, 4, 8]) and history.missed() == [2, 6]
 }
 
-test "README's clock that's set back leaves a blank until the count has caught up" {
-  var history = pushed(:even, 5, 9)
-  history.take_back(3)
-  push_next(edit history, 1)
-  expect history.readings() == at([0, 2, 4, 6]) and history.missed() == [1]
-
-  push_next(edit history, 2)
-  expect history.readings() == at([0, 2, 4, 6, 8]) and history.missed() == []
-}
-
 test "taking back items and pushing as many others leaves what pushing only the others does" {
   before = pushed(each(Spacing.all), each(1, 2, 3, 8, 13), each(0..30))
   var right = copy before, wrong = copy before
