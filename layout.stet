@@ -143,7 +143,12 @@ pub fn Layout.places_between(self, before: Count, after: Count) -> List<Place> {
   if before <= after { return @places_written(before, after) }
 
   // Each slot goes back to an earlier position, unless it's no longer in use.
-  var places = @places_written(after, before).filter_map(place => {
+  written = @places_written(after, before)
+  prove every i in 0..written.size {
+    every j in 0..i { written[j].slot != written[i].slot }
+  }
+
+  var places = written.filter_map(place => {
     some(Place { ..place, position: try @position_in(place.slot, after) })
   })
 
@@ -156,47 +161,43 @@ pub fn Layout.places_between(self, before: Count, after: Count) -> List<Place> {
   places
 }
 
-// The slots that are written to as the count goes up from `before` to `after`, each with the last
-// position that goes in it, oldest first.
-fn Layout.places_written(self, before: Count, after: Count) -> List<Place> {
-  claim every place in result {
-    place.position >= before and @position_in(place.slot, after) == some(place.position)
-  }
-
-  claim every slot in 0..@capacity {
-    if @position_in(slot, after) is some(position) and position >= before {
-      any place in result { place.slot == slot }
-    }
-  }
-
-  claim every i in 0..result.size {
-    every j in 0..i { result[j].position < result[i].position }
-  }
-
-  // It looks at each slot or at each position, whichever there are fewer of.
-  if after - before > @capacity {
-    return @places(after).filter(place => place.position >= before)
+// The slots that are written to as the count goes up from `lower` to `higher`, each with the last
+// position that goes in it, oldest first. It's inline so that the proof of `places_between` can see
+// into it.
+inline fn Layout.places_written(self, lower: Count, higher: Count) -> List<Place> {
+  if shorter_walk(self, lower, higher) == :slots {
+    return @places(higher).filter(place => place.position >= lower)
   }
 
   var places = List<Place>()
-  for position in before..after {
+  for position in lower..higher {
     invariant every place in places {
-      before <= place.position < position
-        and @position_in(place.slot, after) == some(place.position)
+      lower <= place.position < position
+        and @position_in(place.slot, higher) == some(place.position)
     }
 
+    // A slot is listed once the last write to it has been passed.
     invariant every slot in 0..@capacity {
-      if @position_in(slot, after) is some(last) and before <= last < position {
-        any place in places { place.slot == slot }
+      if @is_written_between(slot, lower, higher) {
+        @is_written_between(slot, position, higher) or any place in places { place.slot == slot }
       }
     }
 
-    if @slot_for(position) is some(slot) and @position_in(slot, after) == some(position) {
+    if @slot_for(position) is some(slot) and @position_in(slot, higher) == some(position) {
       places.push(Place { position, slot })
     }
   }
 
   places
+}
+
+// There are two ways to find the slots that are written to between two counts. One asks each slot
+// for its position, and the other asks each position for its slot.
+pub type Walk = slots | positions
+
+// Chooses the walk that has fewer steps.
+pub fn shorter_walk(layout: Layout, lower: Count, higher: Count) -> Walk {
+  if higher - lower > layout.capacity { :slots } else { :positions }
 }
 
 // The `how_many` places nearest to a position, or all of them if there are fewer. The nearest

@@ -99,7 +99,7 @@ pub fn PatchyHistory.miss(edit self, how_many: Count) fails TooLong {
   }
 
   end = @count.checked_add(how_many) else fail TooLong {}
-  blank_between(edit @slots, @layout, @count, end)
+  blank_between(edit @slots, @layout, @count, end, in_use: min(@layout.capacity, end))
   @count = end
 }
 
@@ -122,8 +122,11 @@ pub fn PatchyHistory.take_back(edit self, how_many: Count) fails TooFewItems {
   }
 
   count = Count.of(@count - how_many) else fail TooFewItems { asked: how_many, count: @count }
-  blank_between(edit @slots, @layout, count, @count)
-  @slots.truncate(count)
+
+  // Slots fill in order, one for each item, so a buffer that's no longer full loses its last ones.
+  in_use = min(@layout.capacity, count)
+  @slots.truncate(in_use)
+  blank_between(edit @slots, @layout, count, @count, in_use)
   @count = count
 }
 
@@ -172,42 +175,48 @@ pub fn PatchyHistory.missed(self) -> List<Position> {
   @layout.places(@count).filter(place => @slots[place.slot] is none).map(place => place.position)
 }
 
-// Blanks each slot that's written to as the count goes from `start` to `end`. The slots may
-// be those of either count.
-fn blank_between<T: Owned>(edit slots: List<T?>, layout: Layout, start: Count, end: Count) {
-  require start <= end, min(layout.capacity, start) <= slots.size <= min(layout.capacity, end)
-  claim slots.size == min(layout.capacity, end)
+// Blanks each of the first `in_use` slots that's written to between two counts, adding those that
+// are new. `places_between` finds the same slots, but its list can take more memory than the
+// history itself.
+fn blank_between<T: Owned>(
+  edit slots: List<T?>,
+  layout: Layout,
+  lower: Count,
+  higher: Count,
+  in_use: Count,
+) {
+  require lower <= higher
+  require slots.size == min(layout.capacity, lower),
+    slots.size <= in_use <= min(layout.capacity, higher)
+  claim slots.size == in_use
   claim every slot in 0..slots.size {
-    if layout.is_written_between(slot, start, end) {
+    if layout.is_written_between(slot, lower, higher) {
       slots[slot] is none
     } else {
       slot < old slots.size and identical(slots[slot], (old slots)[slot])
     }
   }
 
-  // Starting at the first kept position keeps a sleep cheap, however large the buffer is.
-  first = layout.next_kept(start) else end
-
-  // It looks at each slot or at each position, whichever there are fewer of. So does
-  // `places_between`, but its list can take more memory than the history itself.
-  if end - first > layout.capacity {
-    for slot in 0..layout.capacity {
+  // Nothing is written before the first kept position, and starting there keeps a sleep cheap,
+  // however large the buffer is.
+  first = layout.next_kept(lower) else higher
+  match layouts.shorter_walk(layout, first, higher) {
+    :slots => for slot in 0..in_use {
       invariant slots.size == max(slot, old slots.size)
       invariant every other in 0..slots.size {
-        if other < slot and layout.is_written_between(other, first, end) {
+        if other < slot and layout.is_written_between(other, first, higher) {
           slots[other] is none
         } else {
           other < old slots.size and identical(slots[other], (old slots)[other])
         }
       }
 
-      if layout.position_in(slot, end) is some(position) and position >= first {
+      if layout.position_in(slot, higher) is some(position) and position >= first {
         write_slot(edit slots, layout.capacity, slot, none)
       }
     }
-  } else {
-    for position in first..end {
-      invariant slots.size == max(min(layout.capacity, position), old slots.size)
+    :positions => for position in first..higher {
+      invariant slots.size == min(in_use, position)
       invariant every other in 0..slots.size {
         if layout.is_written_between(other, first, position) {
           slots[other] is none
@@ -216,7 +225,7 @@ fn blank_between<T: Owned>(edit slots: List<T?>, layout: Layout, start: Count, e
         }
       }
 
-      if layout.slot_for(position) is some(slot) {
+      if layout.slot_for(position) is some(slot) and slot < in_use {
         write_slot(edit slots, layout.capacity, slot, none)
       }
     }
