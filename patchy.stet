@@ -1,5 +1,8 @@
 // A history that can miss items. It's a type of its own because a History's users read and save its
 // slots as plain items, which leaves no way to write a blank.
+//
+// It's made, restored and pushed to by the same code as a History<T?>. It doesn't wrap one, since
+// its users read and save the three fields too.
 part of thinned
 
 // `count` includes the items that were dropped or missed. `slots` is in the same order as a
@@ -25,9 +28,7 @@ TooFewItems is Shown {
 pub fn PatchyHistory.new(spacing: Spacing, capacity: Capacity) -> PatchyHistory<T> {
   claim result.layout == Layout { spacing, capacity } and result.count == 0
 
-  var slots = List<T?>()
-  make_room(edit slots, capacity)
-  PatchyHistory { layout: Layout { spacing, capacity }, count: 0, slots }
+  patchy_from(History<T?>.new(spacing, capacity))
 }
 
 // Rebuilds a history from its three fields, as after a restart. The layout has to be the one that
@@ -39,8 +40,7 @@ pub fn PatchyHistory.restore(layout: Layout, count: Count, take slots: List<T?>)
     result.layout == layout and result.count == count and identical(result.slots, old slots)
   }
 
-  restored = History<T?>.restore(layout, count, slots)
-  PatchyHistory { layout, count, slots: take restored.slots }
+  patchy_from(History<T?>.restore(layout, count, slots))
 }
 
 // Carries on from a History, such as one that's just been restored, with no blanks.
@@ -60,24 +60,11 @@ pub fn PatchyHistory.push(edit self, take item: T) fails TooLong {
   claim fails == (old @count == Int.max_value())
   claim if fails { identical(self, old self) }
   claim if succeeds { @count == old @count + 1 and @layout == old @layout }
-
-  // The item goes in the slot that the layout gives, and every other slot stays as it was.
   claim if succeeds {
-    every slot in 0..@slots.size {
-      if @layout.slot_for(old @count) == some(slot) {
-        identical(@slots[slot], some(old item))
-      } else {
-        slot < old @slots.size and identical(@slots[slot], (old @slots)[slot])
-      }
-    }
+    is_only_write(@layout.slot_for(old @count), some(old item), old @slots, @slots)
   }
 
-  position = Position.of(@count) else fail TooLong {}
-  if @layout.slot_for(position) is some(slot) {
-    write_slot(edit @slots, @layout.capacity, slot, some(item))
-  }
-
-  @count += 1
+  push_item(edit @slots, edit @count, @layout, some(item))
 }
 
 // Counts the stream's next `how_many` items as missed. Each slot that one of them would have been
@@ -141,7 +128,7 @@ pub fn PatchyHistory.readings<T: Owned + Copy>(self) -> List<Reading<T>> {
     every j in 0..i { result[j].position < result[i].position }
   }
 
-  @readings_at(@layout.places(@count), @slots.size)
+  @first_non_blank_readings(@layout.places(@count), @slots.size)
 }
 
 // Copies of the `how_many` kept items nearest to a position, or of all of them if there are fewer.
@@ -167,12 +154,18 @@ pub fn PatchyHistory.nearest<T: Owned + Copy>(
       })
   }
 
-  @readings_at(@layout.nearest(position, @count, @slots.size), how_many)
+  @first_non_blank_readings(@layout.nearest(position, @count, @slots.size), how_many)
 }
 
 // The kept positions that are blank, oldest first.
 pub fn PatchyHistory.missed(self) -> List<Position> {
   @layout.places(@count).filter(place => @slots[place.slot] is none).map(place => place.position)
+}
+
+// Takes over a History of optionals, in which none stands for a blank.
+fn patchy_from<T: Owned>(take history: History<T?>) -> PatchyHistory<T> {
+  History { layout, count, slots } = take history
+  PatchyHistory { layout, count, slots }
 }
 
 // Blanks each of the first `in_use` slots that's written to between two counts, adding those that
@@ -234,7 +227,7 @@ fn blank_between<T: Owned>(
 
 // The readings at the first `how_many` of the places that aren't blank. It's inline so that the
 // index is proved in each caller, which knows that the slots are in use.
-inline fn PatchyHistory.readings_at<T: Owned + Copy>(
+inline fn PatchyHistory.first_non_blank_readings<T: Owned + Copy>(
   self,
   places: [Place],
   how_many: Count,

@@ -77,24 +77,11 @@ pub fn History.push(edit self, take item: T) fails TooLong {
   claim fails == (old @count == Int.max_value())
   claim if fails { identical(self, old self) }
   claim if succeeds { @count == old @count + 1 and @layout == old @layout }
-
-  // The item goes in the slot that the layout gives, and every other slot stays as it was.
   claim if succeeds {
-    every slot in 0..@slots.size {
-      if @layout.slot_for(old @count) == some(slot) {
-        identical(@slots[slot], old item)
-      } else {
-        slot < old @slots.size and identical(@slots[slot], (old @slots)[slot])
-      }
-    }
+    is_only_write(@layout.slot_for(old @count), old item, old @slots, @slots)
   }
 
-  position = Position.of(@count) else fail TooLong {}
-  if @layout.slot_for(position) is some(slot) {
-    write_slot(edit @slots, @layout.capacity, slot, item)
-  }
-
-  @count += 1
+  push_item(edit @slots, edit @count, @layout, item)
 }
 
 // Copies of all the kept items, oldest first.
@@ -117,6 +104,14 @@ inline fn History.readings_at<T: Owned + Copy>(self, places: [Place]) -> List<Re
   places.map(place => Reading { position: place.position, item: @slots[place.slot] })
 }
 
+// Pushes an item in either kind of history. It's inline so that each caller proves the index.
+inline fn push_item<T: Owned>(edit slots: List<T>, edit count: Count, layout: Layout, take item: T)
+    fails TooLong {
+  position = Position.of(count) else fail TooLong {}
+  if layout.slot_for(position) is some(slot) { write_slot(edit slots, layout.capacity, slot, item) }
+  count += 1
+}
+
 // Overwrites a slot, or fills the first empty one. It's inline so that each caller proves the
 // index.
 inline fn write_slot<T: Owned>(edit slots: List<T>, capacity: Capacity, slot: Slot, take item: T) {
@@ -133,4 +128,16 @@ inline fn write_slot<T: Owned>(edit slots: List<T>, capacity: Capacity, slot: Sl
 // take twice as much.
 fn make_room<T: Owned>(edit slots: List<T>, capacity: Capacity) {
   slots.reserve_exact(capacity - slots.size)
+}
+
+// Whether the item has gone in the `written` slot, if there is one, and every other slot has stayed
+// as it was.
+spec fn is_only_write<T: Exact>(written: Slot?, item: T, before: [T], after: [T]) -> Bool {
+  every slot in 0..after.size {
+    if written == some(slot) {
+      identical(after[slot], item)
+    } else {
+      slot < before.size and identical(after[slot], before[slot])
+    }
+  }
 }
