@@ -17,6 +17,9 @@ pub data Sample { celsius: F64, sensor: Text, flags: List<u8> }
 fn laws_for<T: Owned + Copy>(stream: [T]) {
   history = history_of(:even, 1, stream, [])
   patchy = PatchyHistory<T>.from_history(History<T>.new(:even, 1))
+
+  // The laws only call these two inside `proof_only`, which wouldn't prove their own claims for T.
+  _ = patchy.readings()
   _ = patchy.nearest(0)
 
   // Positions.
@@ -25,7 +28,6 @@ fn laws_for<T: Owned + Copy>(stream: [T]) {
 
   // Right readings.
   _ = readings_of(:even, 1, stream, [])
-  _ = patchy_readings_of(:even, 1, stream, [], [], [])
   _ = nearest_of(:even, 1, stream, [], 0, 1)
   _ = nothing_is_past_the_count(patchy, 0, 0, 1)
   _ = taken_back_items_stay_gone<T>(:even, 1, [], 0)

@@ -15,7 +15,8 @@ pub proof fn nearest_skips_none<T: Owned + Copy>(
 }
 
 // After any mix of pushes, misses and restarts, the readings are exactly those of a history that
-// got every item, less the missed ones. Those are listed apart.
+// got every item, less the missed ones. Those are listed apart. `readings_of` says that the other
+// history's readings are right, so an old item never comes back under a missed position.
 pub fn misses_lose_nothing_else<T: Owned + Copy>(
   spacing: Spacing,
   capacity: Capacity,

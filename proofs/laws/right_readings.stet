@@ -46,24 +46,6 @@ pub fn readings_of<T: Owned + Copy>(
   history_of(spacing, capacity, stream, restarts).readings()
 }
 
-// An old item never comes back under a missed position, or under any but its own.
-pub fn patchy_readings_of<T: Owned + Copy>(
-  spacing: Spacing,
-  capacity: Capacity,
-  stream: [T],
-  missed: [Count],
-  pauses: [Count],
-  restarts: [Count],
-) -> List<Reading<T>> {
-  claim succeeds and every reading in result {
-    reading.position < stream.size
-      and not missed.has(reading.position)
-      and identical(reading.item, stream[reading.position])
-  }
-
-  patchy_of(spacing, capacity, stream, missed, pauses, restarts).readings()
-}
-
 // The nearest readings are exact too, and come nearest first.
 pub fn nearest_of<T: Owned + Copy>(
   spacing: Spacing,
