@@ -77,9 +77,7 @@ pub fn Layout.places(self, count: Count) -> List<Place> {
     any place in result { place.slot == slot }
   }
 
-  claim every i in 0..result.size {
-    every j in 0..i { result[j].position < result[i].position }
-  }
+  claim is_oldest_first(result.map(place => place.position))
 
   // Under even spacing the first item stays, and no gap reaches 2 × count / capacity.
   claim if @spacing == :even and count >= @capacity {
@@ -136,26 +134,20 @@ pub fn Layout.places_between(self, before: Count, after: Count) -> List<Place> {
     }
   }
 
-  claim every i in 0..result.size {
-    every j in 0..i { result[j].position < result[i].position }
-  }
+  claim is_oldest_first(result.map(place => place.position))
 
   if before <= after { return @places_written(before, after) }
 
   // Each slot goes back to an earlier position, unless it's no longer in use.
   written = @places_written(after, before)
-  prove every i in 0..written.size {
-    every j in 0..i { written[j].slot != written[i].slot }
-  }
+  prove has_no_slot_twice(written)
 
   var places = written.filter_map(place => {
     some(Place { ..place, position: try @position_in(place.slot, after) })
   })
 
   // No slot is listed twice, and no two have the same position, so the sort leaves no ties.
-  prove every i in 0..places.size {
-    every j in 0..i { places[j].slot != places[i].slot }
-  }
+  prove has_no_slot_twice(places)
 
   places.sort_by_int(place => place.position)
   places
@@ -222,6 +214,13 @@ pub fn Layout.nearest(self, position: Int, count: Count, how_many: Count = 1) ->
   places.truncate(how_many)
   places.shrink_to_fit()
   places
+}
+
+// Whether each position is later than all of those before it.
+pub spec fn is_oldest_first(positions: [Int]) -> Bool {
+  every i in 0..positions.size {
+    every j in 0..i { positions[j] < positions[i] }
+  }
 }
 
 // Whether `a` is nearer to the target than `b` is, or is as near and older.

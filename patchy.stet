@@ -124,9 +124,7 @@ pub fn PatchyHistory.readings<T: Owned + Copy>(self) -> List<Reading<T>> {
     @slots[place.slot] is none or any reading in result { reading.position == place.position }
   }
 
-  claim every i in 0..result.size {
-    every j in 0..i { result[j].position < result[i].position }
-  }
+  claim layouts.is_oldest_first(result.map(reading => reading.position))
 
   @first_non_blank_readings(@layout.places(@count), @slots.size)
 }

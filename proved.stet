@@ -3,7 +3,7 @@
 //
 // This file has to stay here. A proved.stet only stands for the modules in its own folder and
 // below, so from proofs/ it would prove less.
-import ./layout { is_nearer }
+import ./layout { is_nearer, is_oldest_first }
 import ./spacing/gap_limit
 import ./thinned { Capacity, Count, History, PatchyHistory, Place, Reading, Spacing }
 

@@ -7,9 +7,13 @@ spec fn lists_all_in_order(layout: Layout, count: Count, places: [Place]) -> Boo
     and (every slot in 0..min(layout.capacity, count) {
       any place in places { place.slot == slot }
     })
-    and every i in 0..places.size {
-      every j in 0..i { places[j].position < places[i].position }
-    }
+    and is_oldest_first(places.map(place => place.position))
+}
+
+spec fn has_no_slot_twice(places: [Place]) -> Bool {
+  every i in 0..places.size {
+    every j in 0..i { places[j].slot != places[i].slot }
+  }
 }
 
 // Each position that even spacing holds is among the places.

@@ -24,13 +24,9 @@ proof fn records_agree<T: Owned + Copy>(
     )
   }
 
-  prove every i in 0..all.size {
-    every j in 0..i { all[j].position < all[i].position }
-  }
+  prove is_oldest_first(all.map(reading => reading.position))
 
-  prove every i in 0..got.size {
-    every j in 0..i { got[j].position < got[i].position }
-  }
+  prove is_oldest_first(got.map(reading => reading.position))
 
   prove every reading in got { patchy.has_reading(reading) }
   prove every reading in got {

@@ -15,7 +15,7 @@ pub fn readings_of<T: Owned + Copy>(
     reading.position < stream.size and identical(reading.item, stream[reading.position])
   }
 
-  claim succeeds and every i in 1..result.size { result[i - 1].position < result[i].position }
+  claim succeeds and is_oldest_first(result.map(reading => reading.position))
 
   // Under even spacing, no gap reaches 2 × count / capacity, between readings or at either end.
   claim if succeeds and spacing == :even and stream.size >= capacity {
