@@ -78,13 +78,13 @@ fn gap_limit(capacity: Capacity, count: Count, distance: Int) -> F64 {
 // README.md's own formula.
 fn share_of_limit(layout: Layout, count: Count) -> F64 {
   places = layout.places(count)
-  widths = gaps(places, count)
+  gaps_after = gaps(places, count)
   var share = 0.0, previous = -1
   for i, place in places {
     (gap, distance) = if layout.spacing == :recent {
       (place.position - previous, count - 1 - place.position)
     } else {
-      (widths[i], place.position)
+      (gaps_after[i], place.position)
     }
 
     share = max(share, F64(gap) / gap_limit(layout.capacity, count, distance))

@@ -41,29 +41,29 @@ pub fn position_in(capacity: Capacity, count: Count, slot: Slot) -> Position {
     ending_is_low_bits(later, lane)
   }
 
-  var width = lane.bit_width(), end = count
+  var bits = lane.bit_width(), end = count
   loop {
-    invariant 0 <= width <= 63 and lane < end <= count and low_bits(lane, width) == lane
+    invariant 0 <= bits <= 63 and lane < end <= count and low_bits(lane, bits) == lane
     invariant every later in lane..count {
-      if lane_of(capacity, later) == lane { later < end and low_bits(later, width) == lane }
+      if lane_of(capacity, later) == lane { later < end and low_bits(later, bits) == lane }
     }
 
     decreases end
 
-    candidate = end - 1 - low_bits(end - 1 - lane, width)
-    prove every later in candidate + 1..end { low_bits(later, width) != lane } by {
-      candidate_is_latest(lane, width, end, later)
+    candidate = end - 1 - low_bits(end - 1 - lane, bits)
+    prove every later in candidate + 1..end { low_bits(later, bits) != lane } by {
+      candidate_is_latest(lane, bits, end, later)
     }
 
     if lane_of(capacity, candidate) == lane { return candidate }
-    if start.holds(capacity, candidate + 1, lane + (1 << width)) {
+    if start.holds(capacity, candidate + 1, lane + (1 << bits)) {
       prove every later in lane..candidate {
-        if lane_of(capacity, later) == lane { low_bits(later, width + 1) == lane }
+        if lane_of(capacity, later) == lane { low_bits(later, bits + 1) == lane }
       } by {
-        longer_lane_takes_its_own(capacity, candidate + 1, lane, width, later)
+        longer_lane_takes_its_own(capacity, candidate + 1, lane, bits, later)
       }
 
-      width += 1
+      bits += 1
     }
 
     end = candidate
@@ -93,11 +93,11 @@ fn lane_of(capacity: Capacity, position: Position) -> Position {
   }
 }
 
-fn low_bits(n: Position, width: Int) -> Position {
-  require 0 <= width <= 63
+fn low_bits(n: Position, bits: Int) -> Position {
+  require 0 <= bits <= 63
   claim result <= n
 
-  n - ((n >> width) << width)
+  n - ((n >> bits) << bits)
 }
 
 spec fn ends_with(position: Position, lane: Position) -> Bool {

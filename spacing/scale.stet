@@ -49,33 +49,33 @@ pub fn Scale.mark(self, rank: Position) -> Position {
 
   proof ranks_keep_order(@marks_per_doubling(), rank, Int.max_value() - 1)
   proof mark_is_shifted(@marks_per_doubling(), rank)
-  width = @marks_per_doubling()
-  shift = max(0, rank / width - 1)
-  (rank - shift * width) << shift
+  per_doubling = @marks_per_doubling()
+  shift = max(0, rank / per_doubling - 1)
+  (rank - shift * per_doubling) << shift
 }
 
 // How many more bits a position has than a mark can tell apart.
 fn Scale.extra_bits(self, position: Position) -> Int { (position >> @bits).bit_width() }
 
-// The claims above are written in terms of these definitions, where `width` is the number of marks
-// for each doubling.
+// The claims above are written in terms of these definitions, where `per_doubling` is the number of
+// marks in each doubling.
 
-pub spec fn is_mark(width: Int, position: Int) -> Bool {
-  if width < 1 or position < 2 * width { return true }
-  position % 2 == 0 and is_mark(width, position / 2)
+pub spec fn is_mark(per_doubling: Int, position: Int) -> Bool {
+  if per_doubling < 1 or position < 2 * per_doubling { return true }
+  position % 2 == 0 and is_mark(per_doubling, position / 2)
 }
 
-pub spec fn rank_of(width: Int, position: Int) -> Int {
-  claim if position >= 0 { min(position, 2 * width) <= result <= position }
+pub spec fn rank_of(per_doubling: Int, position: Int) -> Int {
+  claim if position >= 0 { min(position, 2 * per_doubling) <= result <= position }
 
-  if width < 1 or position < 2 * width { return position }
-  width + rank_of(width, position / 2)
+  if per_doubling < 1 or position < 2 * per_doubling { return position }
+  per_doubling + rank_of(per_doubling, position / 2)
 }
 
-pub spec fn mark_of(width: Int, rank: Int) -> Int {
+pub spec fn mark_of(per_doubling: Int, rank: Int) -> Int {
   claim result >= rank
   decreases max(rank, 0)
 
-  if width < 1 or rank < 2 * width { return rank }
-  2 * mark_of(width, rank - width)
+  if per_doubling < 1 or rank < 2 * per_doubling { return rank }
+  2 * mark_of(per_doubling, rank - per_doubling)
 }

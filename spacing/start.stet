@@ -59,26 +59,34 @@ pub fn position_in(capacity: Capacity, count: Count, slot: Slot) -> Position {
 
   marks = Scale.for_capacity(capacity)
   rank = even.position_in(capacity, marks.rank(count - 1) + 1, slot)
-  spec width = marks.marks_per_doubling()
-  proof scale.ranks_keep_order(width, rank, count - 1)
-  proof scale.ranks_keep_order(width, rank, Int.max_value() - 1)
-  proof scale.mark_has_its_rank(width, rank)
-  prove every later in scale.mark_of(width, rank) + 1..count {
-    if scale.is_mark(width, later) {
-      rank < scale.rank_of(width, later) <= scale.rank_of(width, count - 1)
+  spec per_doubling = marks.marks_per_doubling()
+  proof scale.ranks_keep_order(per_doubling, rank, count - 1)
+  proof scale.ranks_keep_order(per_doubling, rank, Int.max_value() - 1)
+  proof scale.mark_has_its_rank(per_doubling, rank)
+  prove every later in scale.mark_of(per_doubling, rank) + 1..count {
+    if scale.is_mark(per_doubling, later) {
+      rank < scale.rank_of(per_doubling, later) <= scale.rank_of(per_doubling, count - 1)
     }
   } by {
-    scale.rank_has_its_mark(width, later)
-    scale.ranks_keep_order(width, scale.rank_of(width, later), count - 1)
-    scale.ranks_keep_order(width, scale.rank_of(width, later), scale.mark_of(width, rank))
+    scale.rank_has_its_mark(per_doubling, later)
+    scale.ranks_keep_order(per_doubling, scale.rank_of(per_doubling, later), count - 1)
+    scale.ranks_keep_order(
+      per_doubling,
+      scale.rank_of(per_doubling, later),
+      scale.mark_of(per_doubling, rank),
+    )
   }
 
   marks.mark(rank)
 }
 
 pub spec fn is_held(capacity: Capacity, count: Int, position: Int) -> Bool {
-  width = Scale.for_capacity(capacity).marks_per_doubling()
+  per_doubling = Scale.for_capacity(capacity).marks_per_doubling()
   0 <= position < count
-    and scale.is_mark(width, position)
-    and even.is_held(capacity, scale.rank_of(width, count - 1) + 1, scale.rank_of(width, position))
+    and scale.is_mark(per_doubling, position)
+    and even.is_held(
+      capacity,
+      scale.rank_of(per_doubling, count - 1) + 1,
+      scale.rank_of(per_doubling, position),
+    )
 }

@@ -1,54 +1,54 @@
 // Facts about the last bits of a number.
 part of recent
 
-proof fn ending_bits(n: Position, width: Int) {
-  require 0 <= width <= 63
+proof fn ending_bits(n: Position, bits: Int) {
+  require 0 <= bits <= 63
 
-  spec ending = low_bits(n, width)
-  claim ending.bit_width() <= width by bits
-  claim (ending == 0) == (n.trailing_zeros() >= width) by bits
+  spec ending = low_bits(n, bits)
+  claim ending.bit_width() <= bits by bits
+  claim (ending == 0) == (n.trailing_zeros() >= bits) by bits
   claim ending == 0 or ending.trailing_zeros() == n.trailing_zeros() by bits
-  claim ending < pow2(width) by { scale.width_is_logarithm(ending, width) }
+  claim ending < pow2(bits) by { scale.bit_width_is_logarithm(ending, bits) }
 }
 
-proof fn rounded_down(n: Position, width: Int) {
-  require 0 <= width <= 63
-  claim (n - low_bits(n, width)).trailing_zeros() >= width by bits
+proof fn rounded_down(n: Position, bits: Int) {
+  require 0 <= bits <= 63
+  claim (n - low_bits(n, bits)).trailing_zeros() >= bits by bits
 }
 
-proof fn above_ending(n: Position, width: Int) {
-  require 0 <= width < n.bit_width()
-  claim n - low_bits(n, width) >= pow2(width)
+proof fn above_ending(n: Position, bits: Int) {
+  require 0 <= bits < n.bit_width()
+  claim n - low_bits(n, bits) >= pow2(bits)
 
-  pow2_is_shift(width)
+  pow2_is_shift(bits)
 }
 
 // An ending is a multiple of any power of two that the number is.
-proof fn ending_leaves_room(n: Position, zeros: Int, width: Int) {
-  require 0 <= zeros <= width < 63, zeros <= n.trailing_zeros()
+proof fn ending_leaves_room(n: Position, zeros: Int, bits: Int) {
+  require 0 <= zeros <= bits < 63, zeros <= n.trailing_zeros()
 
-  spec ending = low_bits(n, width)
+  spec ending = low_bits(n, bits)
   claim ending == 0 or ending >= pow2(zeros)
-  claim ending + pow2(zeros) <= pow2(width)
+  claim ending + pow2(zeros) <= pow2(bits)
 
   pow2_is_shift(zeros)
-  pow2_is_shift(width)
+  pow2_is_shift(bits)
   prove ending == 0 or ending >= 1 << zeros by bits
-  prove ending + (1 << zeros) <= 1 << width by bits
+  prove ending + (1 << zeros) <= 1 << bits by bits
 }
 
-proof fn ending_moves(a: Position, b: Position, width: Int) {
-  require 0 <= width < 63, 0 <= low_bits(a, width) + b - a < pow2(width)
-  claim low_bits(b, width) == low_bits(a, width) + b - a
+proof fn ending_moves(a: Position, b: Position, bits: Int) {
+  require 0 <= bits < 63, 0 <= low_bits(a, bits) + b - a < pow2(bits)
+  claim low_bits(b, bits) == low_bits(a, bits) + b - a
 
-  pow2_is_shift(width)
+  pow2_is_shift(bits)
 }
 
-proof fn same_endings_are_apart(a: Position, b: Position, width: Int) {
-  require 0 <= width <= 63, a < b, low_bits(a, width) == low_bits(b, width)
-  claim width < 63 and (b - a == pow2(width) or b - a >= 2 * pow2(width))
+proof fn same_endings_are_apart(a: Position, b: Position, bits: Int) {
+  require 0 <= bits <= 63, a < b, low_bits(a, bits) == low_bits(b, bits)
+  claim bits < 63 and (b - a == pow2(bits) or b - a >= 2 * pow2(bits))
 
-  pow2_is_shift(width)
+  pow2_is_shift(bits)
 }
 
 proof fn beside_bits(round: Position, near: Position, zeros: Int) {

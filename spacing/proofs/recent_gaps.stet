@@ -11,34 +11,34 @@ spec fn is_kept(capacity: Capacity, count: Count, position: Position) -> Bool {
   any slot in 0..min(capacity, count) { position_in(capacity, count, slot) == position }
 }
 
-// Whether the grid has the endings of this position that are up to `width` bits long.
-spec fn grid_has_endings(capacity: Capacity, count: Count, position: Position, width: Int) -> Bool {
+// Whether the grid has the endings of this position that are up to `bits` bits long.
+spec fn grid_has_endings(capacity: Capacity, count: Count, position: Position, bits: Int) -> Bool {
   0 < position < count
     and start.grid_bits(capacity, count) >= 1
     and position.trailing_zeros() >= start.rounds(capacity, count)
-    and 0 <= width <= position.trailing_zeros() + start.grid_bits(capacity, count)
+    and 0 <= bits <= position.trailing_zeros() + start.grid_bits(capacity, count)
 }
 
-proof fn lane_is_ending(capacity: Capacity, position: Position, width: Int) {
-  require position > 0, position.trailing_zeros() < width <= 63
-  require start.is_held(capacity, position + 1, low_bits(position, width))
+proof fn lane_is_ending(capacity: Capacity, position: Position, bits: Int) {
+  require position > 0, position.trailing_zeros() < bits <= 63
+  require start.is_held(capacity, position + 1, low_bits(position, bits))
 
   spec lane = lane_of(capacity, position)
   claim lane > 0 and lane.trailing_zeros() == position.trailing_zeros()
-  claim low_bits(lane, width) == low_bits(position, width)
+  claim low_bits(lane, bits) == low_bits(position, bits)
 
-  lane_is_longest(capacity, position, width)
-  ending_bits(position, width)
-  ending_bits(lane, width)
+  lane_is_longest(capacity, position, bits)
+  ending_bits(position, bits)
+  ending_bits(lane, bits)
 }
 
-proof fn grid_ending_is_held(capacity: Capacity, count: Count, position: Position, width: Int) {
-  require grid_has_endings(capacity, count, position, width), width <= 63
-  claim start.is_held(capacity, count, low_bits(position, width))
-  claim start.is_held(capacity, position + 1, low_bits(position, width))
+proof fn grid_ending_is_held(capacity: Capacity, count: Count, position: Position, bits: Int) {
+  require grid_has_endings(capacity, count, position, bits), bits <= 63
+  claim start.is_held(capacity, count, low_bits(position, bits))
+  claim start.is_held(capacity, position + 1, low_bits(position, bits))
 
-  ending = low_bits(position, width)
-  ending_bits(position, width)
+  ending = low_bits(position, bits)
+  ending_bits(position, bits)
   if ending > 0 {
     start.coarse_is_held(capacity, count, ending)
     start.was_held(capacity, count, position + 1, ending)
@@ -68,24 +68,24 @@ proof fn lane_comes_round(
   count: Count,
   position: Position,
   later: Position,
-  width: Int,
+  bits: Int,
 ) {
-  require grid_has_endings(capacity, count, position, width), position < later < count
+  require grid_has_endings(capacity, count, position, bits), position < later < count
   require lane_of(capacity, later) == lane_of(capacity, position)
   claim later.trailing_zeros() == position.trailing_zeros()
-  claim later - position == pow2(width) or later - position >= 2 * pow2(width)
+  claim later - position == pow2(bits) or later - position >= 2 * pow2(bits)
 
   lane = lane_of(capacity, position)
   lane_bits(capacity, count, position)
   ending_is_low_bits(later, lane)
   ending_bits(later, lane.bit_width())
 
-  bits = min(width, 63)
-  grid_ending_is_held(capacity, count, position, bits)
-  grid_ending_is_held(capacity, count, later, bits)
-  lane_is_longest(capacity, position, bits)
-  lane_is_longest(capacity, later, bits)
-  same_endings_are_apart(position, later, bits)
+  usable_bits = min(bits, 63)
+  grid_ending_is_held(capacity, count, position, usable_bits)
+  grid_ending_is_held(capacity, count, later, usable_bits)
+  lane_is_longest(capacity, position, usable_bits)
+  lane_is_longest(capacity, later, usable_bits)
+  same_endings_are_apart(position, later, usable_bits)
 }
 
 proof fn stays(capacity: Capacity, count: Count, position: Position) {
@@ -148,24 +148,24 @@ proof fn hole_has_large_lane(
 ) {
   require is_beside_hole(capacity, count, zeros, hole, near)
 
-  spec width = turn_bits(capacity, count, zeros)
+  spec bits = turn_bits(capacity, count, zeros)
   spec lane = lane_of(capacity, hole)
-  claim width < 63 and near > 0 and near.trailing_zeros() == zeros
-  claim lane >= pow2(width) + 2 * pow2(zeros)
-  claim lane + pow2(zeros) >= pow2(width) + low_bits(near, width)
-  claim lane >= 2 * low_bits(near, width)
+  claim bits < 63 and near > 0 and near.trailing_zeros() == zeros
+  claim lane >= pow2(bits) + 2 * pow2(zeros)
+  claim lane + pow2(zeros) >= pow2(bits) + low_bits(near, bits)
+  claim lane >= 2 * low_bits(near, bits)
 
-  grid_ending_is_held(capacity, count, hole, width)
-  lane_is_longest(capacity, hole, width)
+  grid_ending_is_held(capacity, count, hole, bits)
+  lane_is_longest(capacity, hole, bits)
   beside_bits(hole, near, zeros)
-  ending_bits(lane, width)
-  ending_bits(near, width)
-  ending_leaves_room(hole, zeros + 1, width)
-  above_ending(lane, width)
-  if low_bits(hole, width) == 0 {
-    scale.width_is_logarithm(lane, width + 1)
+  ending_bits(lane, bits)
+  ending_bits(near, bits)
+  ending_leaves_room(hole, zeros + 1, bits)
+  above_ending(lane, bits)
+  if low_bits(hole, bits) == 0 {
+    scale.bit_width_is_logarithm(lane, bits + 1)
   } else {
-    ending_moves(hole, near, width)
+    ending_moves(hole, near, bits)
   }
 }
 
@@ -178,23 +178,23 @@ proof fn neighbor_lane_is_held(
 ) {
   require is_beside_hole(capacity, count, zeros, hole, near)
 
-  spec width = turn_bits(capacity, count, zeros)
-  claim width < 63 and lane_of(capacity, near) == low_bits(near, width)
+  spec bits = turn_bits(capacity, count, zeros)
+  claim bits < 63 and lane_of(capacity, near) == low_bits(near, bits)
   claim start.is_held(capacity, count, lane_of(capacity, near))
 
   hole_has_large_lane(capacity, count, zeros, hole, near)
-  ending = low_bits(near, width)
-  ending_bits(near, width)
-  if ending.bit_width() < width {
+  ending = low_bits(near, bits)
+  ending_bits(near, bits)
+  if ending.bit_width() < bits {
     start.coarse_is_held(capacity, count, ending)
   } else {
     start.half_outlasts(capacity, count, lane_of(capacity, hole), hole, ending, count - 1)
   }
 
   start.was_held(capacity, count, near + 1, ending)
-  lane_is_longest(capacity, near, width)
+  lane_is_longest(capacity, near, bits)
   lane_bits(capacity, count, near)
-  short_lane_is_whole(lane_of(capacity, near), width)
+  short_lane_is_whole(lane_of(capacity, near), bits)
 }
 
 // Half a turn later, a position that would take the neighbor's slot goes in a longer lane instead.
@@ -210,26 +210,26 @@ proof fn neighbor_is_spared(
   claim lane_of(capacity, later) != lane_of(capacity, near)
 
   if lane_of(capacity, later) != lane_of(capacity, near) { return }
-  width = turn_bits(capacity, count, zeros)
+  bits = turn_bits(capacity, count, zeros)
   hole_has_large_lane(capacity, count, zeros, hole, near)
   neighbor_lane_is_held(capacity, count, zeros, hole, near)
-  lane_comes_round(capacity, count, near, later, width - 1)
-  prove later == near + pow2(width - 1)
+  lane_comes_round(capacity, count, near, later, bits - 1)
+  prove later == near + pow2(bits - 1)
 
-  ending = low_bits(later, width)
-  ending_bits(later, width)
-  scale.width_is_logarithm(ending, width - 1)
-  if ending.bit_width() < width {
+  ending = low_bits(later, bits)
+  ending_bits(later, bits)
+  scale.bit_width_is_logarithm(ending, bits - 1)
+  if ending.bit_width() < bits {
     start.coarse_is_held(capacity, count, ending)
     start.was_held(capacity, count, later + 1, ending)
   } else {
-    ending_moves(later, near, width)
-    ending_leaves_room(later, zeros, width)
+    ending_moves(later, near, bits)
+    ending_leaves_room(later, zeros, bits)
     start.smaller_outlasts(capacity, count, zeros, lane_of(capacity, hole), hole, ending, later)
   }
 
-  lane_is_longest(capacity, later, width)
-  same_endings_are_apart(near, later, width)
+  lane_is_longest(capacity, later, bits)
+  same_endings_are_apart(near, later, bits)
 }
 
 // Of a recent round position and one that's half a step from it, at least one is kept.
@@ -243,18 +243,18 @@ proof fn one_is_kept(
   require is_beside(capacity, count, zeros, round, near)
   claim is_kept(capacity, count, round) or is_kept(capacity, count, near)
 
-  width = turn_bits(capacity, count, zeros)
+  bits = turn_bits(capacity, count, zeros)
   lane = lane_of(capacity, round)
   lane_bits(capacity, count, round)
   if scale.significant_bits(lane) <= start.grid_bits(capacity, count) {
     start.coarse_is_held(capacity, count, lane)
     prove every later in round + 1..count { lane_of(capacity, later) != lane } by {
-      if lane_of(capacity, later) == lane { lane_comes_round(capacity, count, round, later, width) }
+      if lane_of(capacity, later) == lane { lane_comes_round(capacity, count, round, later, bits) }
     }
 
     stays(capacity, count, round)
   } else {
-    scale.width_is_logarithm(lane, width)
+    scale.bit_width_is_logarithm(lane, bits)
     neighbor_lane_is_held(capacity, count, zeros, round, near)
     prove every later in near + 1..count {
       lane_of(capacity, later) != lane_of(capacity, near)
@@ -287,7 +287,7 @@ proof fn gap_is_one_step(
 
   if to - from <= 2 * pow2(zeros) { return }
   start.grid_is_fine(capacity, count)
-  scale.width_is_logarithm(to, zeros + 1)
+  scale.bit_width_is_logarithm(to, zeros + 1)
   round = to - 1 - low_bits(to - 1, zeros + 1)
   ending_bits(to - 1, zeros + 1)
   rounded_down(to - 1, zeros + 1)
@@ -334,6 +334,8 @@ pub proof fn gap_is_allowed(capacity: Capacity, count: Count, from: Position, to
   gap = to - from
   reach = max(capacity, count - 1 - to)
   steps = gap_limit.half_doublings(capacity, count) + 4
-  width = start.grid_width(capacity, count)
-  if gap > 2 * steps { mul_monotonic(gap * (2 * width - 1), 2 * reach, steps) }
+  per_doubling = start.grid_per_doubling(capacity, count)
+  if gap > 2 * steps {
+    mul_monotonic(gap * (2 * per_doubling - 1), 2 * reach, steps)
+  }
 }

@@ -13,10 +13,10 @@ pub proof fn shift_halves(n: Position, shift: Int) {
 }
 
 proof fn matches_recursion(scale: Scale, position: Position) {
-  spec width = scale.marks_per_doubling()
+  spec per_doubling = scale.marks_per_doubling()
   spec shift = scale.extra_bits(position)
-  claim rank_of(width, position) == shift * width + (position >> shift)
-  claim is_mark(width, position) == ((position >> shift) << shift == position)
+  claim rank_of(per_doubling, position) == shift * per_doubling + (position >> shift)
+  claim is_mark(per_doubling, position) == ((position >> shift) << shift == position)
 
   decreases position
 
@@ -27,79 +27,86 @@ proof fn matches_recursion(scale: Scale, position: Position) {
   }
 }
 
-proof fn mark_is_shifted(width: Int, rank: Int) {
-  require width >= 1, rank >= 0
+proof fn mark_is_shifted(per_doubling: Int, rank: Int) {
+  require per_doubling >= 1, rank >= 0
 
-  spec shift = max(0, rank / width - 1)
-  claim mark_of(width, rank) == (rank - shift * width) * (1 << shift)
+  spec shift = max(0, rank / per_doubling - 1)
+  claim mark_of(per_doubling, rank) == (rank - shift * per_doubling) * (1 << shift)
 
   decreases rank
 
-  if rank >= 2 * width {
-    mark_is_shifted(width, rank - width)
-    division_is_unique(rank - width, width, rank / width - 1, rank % width)
+  if rank >= 2 * per_doubling {
+    mark_is_shifted(per_doubling, rank - per_doubling)
+    division_is_unique(
+      rank - per_doubling,
+      per_doubling,
+      rank / per_doubling - 1,
+      rank % per_doubling,
+    )
   }
 }
 
 // A mark is at or before a position exactly when its rank is at most the position's.
-pub proof fn ranks_keep_order(width: Int, rank: Int, position: Int) {
-  require width >= 1, rank >= 0, position >= 0
-  claim (mark_of(width, rank) <= position) == (rank <= rank_of(width, position))
+pub proof fn ranks_keep_order(per_doubling: Int, rank: Int, position: Int) {
+  require per_doubling >= 1, rank >= 0, position >= 0
+  claim (mark_of(per_doubling, rank) <= position) == (rank <= rank_of(per_doubling, position))
   decreases position
 
-  if rank >= 2 * width and position >= 2 * width {
-    ranks_keep_order(width, rank - width, position / 2)
+  if rank >= 2 * per_doubling and position >= 2 * per_doubling {
+    ranks_keep_order(per_doubling, rank - per_doubling, position / 2)
   }
 }
 
-pub proof fn mark_has_its_rank(width: Int, rank: Int) {
-  require width >= 1, rank >= 0
-  claim is_mark(width, mark_of(width, rank)) and rank_of(width, mark_of(width, rank)) == rank
+pub proof fn mark_has_its_rank(per_doubling: Int, rank: Int) {
+  require per_doubling >= 1, rank >= 0
+  claim is_mark(per_doubling, mark_of(per_doubling, rank))
+    and rank_of(per_doubling, mark_of(per_doubling, rank)) == rank
   decreases rank
 
-  if rank >= 2 * width { mark_has_its_rank(width, rank - width) }
+  if rank >= 2 * per_doubling { mark_has_its_rank(per_doubling, rank - per_doubling) }
 }
 
-pub proof fn rank_has_its_mark(width: Int, position: Int) {
-  require width >= 1, position >= 0
-  claim is_mark(width, position) == (mark_of(width, rank_of(width, position)) == position)
+pub proof fn rank_has_its_mark(per_doubling: Int, position: Int) {
+  require per_doubling >= 1, position >= 0
+  claim is_mark(per_doubling, position)
+    == (mark_of(per_doubling, rank_of(per_doubling, position)) == position)
   decreases position
 
-  if position >= 2 * width { rank_has_its_mark(width, position / 2) }
+  if position >= 2 * per_doubling { rank_has_its_mark(per_doubling, position / 2) }
 }
 
-pub proof fn width_follows_format(capacity: Capacity) {
+pub proof fn per_doubling_follows_format(capacity: Capacity) {
   claim Scale.for_capacity(capacity).marks_per_doubling() == slot_order.per_doubling(capacity)
   decreases capacity
 
   if capacity > 2 {
     half = (capacity + 1) / 2
-    width_follows_format(half)
+    per_doubling_follows_format(half)
   }
 }
 
-pub proof fn marks_follow_format(width: Int, position: Int) {
-  require width >= 1, position >= 0
+pub proof fn marks_follow_format(per_doubling: Int, position: Int) {
+  require per_doubling >= 1, position >= 0
   claim slot_order.odd_part(position) <= position
-  claim is_mark(width, position) == (slot_order.odd_part(position) < 2 * width)
-  claim rank_of(width, position) == slot_order.number_of(width, position)
+  claim is_mark(per_doubling, position) == (slot_order.odd_part(position) < 2 * per_doubling)
+  claim rank_of(per_doubling, position) == slot_order.number_of(per_doubling, position)
   decreases position
 
-  if position > 0 { marks_follow_format(width, position / 2) }
+  if position > 0 { marks_follow_format(per_doubling, position / 2) }
 }
 
-// Halving the marks that have even ranks gives the scale with half the width.
-pub proof fn scale_halves(width: Int, position: Int) {
-  require width >= 1, position >= 0
+// Halving the marks that have even ranks gives the scale with half as many in each doubling.
+pub proof fn scale_halves(per_doubling: Int, position: Int) {
+  require per_doubling >= 1, position >= 0
 
-  spec rank = rank_of(2 * width, position)
-  claim rank / 2 == rank_of(width, position / 2)
-  claim (is_mark(2 * width, position) and rank % 2 == 0)
-    == (position % 2 == 0 and is_mark(width, position / 2))
+  spec rank = rank_of(2 * per_doubling, position)
+  claim rank / 2 == rank_of(per_doubling, position / 2)
+  claim (is_mark(2 * per_doubling, position) and rank % 2 == 0)
+    == (position % 2 == 0 and is_mark(per_doubling, position / 2))
 
   decreases position
 
-  if position >= 4 * width { scale_halves(width, position / 2) }
+  if position >= 4 * per_doubling { scale_halves(per_doubling, position / 2) }
 }
 
 pub proof fn ending_halves(n: Position, bits: Int) {
@@ -108,16 +115,16 @@ pub proof fn ending_halves(n: Position, bits: Int) {
 }
 
 // A mark's last bits make a mark too. On the coarsest scale, they make 0 or the whole mark.
-pub proof fn ending_is_mark(width: Int, position: Position, bits: Int) {
-  require width >= 1, 0 <= bits <= 63, is_mark(width, position)
+pub proof fn ending_is_mark(per_doubling: Int, position: Position, bits: Int) {
+  require per_doubling >= 1, 0 <= bits <= 63, is_mark(per_doubling, position)
 
   spec ending = position % (1 << bits)
-  claim 0 <= ending <= position and is_mark(width, ending)
-  claim if width == 1 { ending == 0 or ending == position }
+  claim 0 <= ending <= position and is_mark(per_doubling, ending)
+  claim if per_doubling == 1 { ending == 0 or ending == position }
 
   decreases bits
 
-  if bits > 0 { ending_is_mark(width, position / 2, bits - 1) }
+  if bits > 0 { ending_is_mark(per_doubling, position / 2, bits - 1) }
 }
 
 // How many bits there are from a position's highest set bit to its lowest.
@@ -130,12 +137,12 @@ pub proof fn bits_halve(n: Position) {
   claim n.trailing_zeros() < n.bit_width() by bits
 }
 
-pub proof fn width_is_logarithm(n: Position, bits: Int) {
+pub proof fn bit_width_is_logarithm(n: Position, bits: Int) {
   require bits >= 0
   claim (n < pow2(bits)) == (n.bit_width() <= bits)
   decreases n
 
-  if n > 0 and bits > 0 { width_is_logarithm(n / 2, bits - 1) }
+  if n > 0 and bits > 0 { bit_width_is_logarithm(n / 2, bits - 1) }
 }
 
 // The marks are the positions that have few significant bits.
@@ -150,11 +157,11 @@ pub proof fn counts_bits(level: Int, n: Position) {
   decreases n
 
   bits_halve(n)
-  if level >= 0 { width_is_logarithm(n, level + 1) }
+  if level >= 0 { bit_width_is_logarithm(n, level + 1) }
   if n > 1 { counts_bits(level, n / 2) }
 }
 
-pub proof fn wider_has_mark(width: Int, wider: Int, position: Int) {
-  require 1 <= width <= wider, is_mark(width, position)
-  claim is_mark(wider, position)
+pub proof fn finer_has_mark(per_doubling: Int, more_per_doubling: Int, position: Int) {
+  require 1 <= per_doubling <= more_per_doubling, is_mark(per_doubling, position)
+  claim is_mark(more_per_doubling, position)
 }

@@ -1,22 +1,24 @@
 part of start
 
-proof fn rank_grows(width: Int, a: Int, b: Int) {
-  require width >= 1, 0 <= a <= b
-  claim scale.rank_of(width, a) <= scale.rank_of(width, b)
+proof fn rank_grows(per_doubling: Int, a: Int, b: Int) {
+  require per_doubling >= 1, 0 <= a <= b
+  claim scale.rank_of(per_doubling, a) <= scale.rank_of(per_doubling, b)
 }
 
 // The marks from `count` on have later ranks than those before it.
-proof fn ranks_split_at(width: Int, count: Count) {
-  require width >= 1, count > 0
+proof fn ranks_split_at(per_doubling: Int, count: Count) {
+  require per_doubling >= 1, count > 0
   claim every position in count..Int.max_value() {
-    if scale.is_mark(width, position) {
-      rank = scale.rank_of(width, position)
-      scale.rank_of(width, count - 1) < rank <= scale.rank_of(width, Int.max_value() - 1)
+    if scale.is_mark(per_doubling, position) {
+      rank = scale.rank_of(per_doubling, position)
+      scale.rank_of(per_doubling, count - 1)
+        < rank
+        <= scale.rank_of(per_doubling, Int.max_value() - 1)
     }
   } by {
-    scale.rank_has_its_mark(width, position)
-    scale.ranks_keep_order(width, scale.rank_of(width, position), count - 1)
-    rank_grows(width, position, Int.max_value() - 1)
+    scale.rank_has_its_mark(per_doubling, position)
+    scale.ranks_keep_order(per_doubling, scale.rank_of(per_doubling, position), count - 1)
+    rank_grows(per_doubling, position, Int.max_value() - 1)
   }
 }
 
@@ -25,9 +27,9 @@ pub proof fn was_held(capacity: Capacity, count: Int, earlier: Int, position: In
   require is_held(capacity, count, position), position < earlier <= count
   claim is_held(capacity, earlier, position)
 
-  width = Scale.for_capacity(capacity).marks_per_doubling()
-  rank_grows(width, position, earlier - 1)
-  rank_grows(width, earlier - 1, count - 1)
+  per_doubling = Scale.for_capacity(capacity).marks_per_doubling()
+  rank_grows(per_doubling, position, earlier - 1)
+  rank_grows(per_doubling, earlier - 1, count - 1)
 }
 
 // Two positions that are held at the same time are in different slots.
@@ -35,10 +37,10 @@ pub proof fn slots_differ(capacity: Capacity, count: Int, a: Position, b: Positi
   require is_held(capacity, count, a), is_held(capacity, count, b), a != b
   claim slot_for(capacity, a) != slot_for(capacity, b)
 
-  width = Scale.for_capacity(capacity).marks_per_doubling()
-  scale.rank_has_its_mark(width, a)
-  ranks = scale.rank_of(width, count - 1) + 1
-  even.slots_differ(capacity, ranks, scale.rank_of(width, a), scale.rank_of(width, b))
+  per_doubling = Scale.for_capacity(capacity).marks_per_doubling()
+  scale.rank_has_its_mark(per_doubling, a)
+  ranks = scale.rank_of(per_doubling, count - 1) + 1
+  even.slots_differ(capacity, ranks, scale.rank_of(per_doubling, a), scale.rank_of(per_doubling, b))
 }
 
 pub proof fn held_is_in_its_slot(capacity: Capacity, count: Count, position: Position) {
@@ -56,7 +58,7 @@ pub proof fn follows_format(capacity: Capacity, position: Position) {
   claim slot_for(capacity, position) == slot_order.start_slot(capacity, position)
 
   marks = Scale.for_capacity(capacity)
-  scale.width_follows_format(capacity)
+  scale.per_doubling_follows_format(capacity)
   scale.marks_follow_format(marks.marks_per_doubling(), position)
   even.follows_format(capacity, marks.rank(position))
 }
@@ -80,10 +82,14 @@ pub proof fn held_follows_format(capacity: Capacity, count: Count, position: Pos
   }
 }
 
-// The same as `is_held`, on a scale of any width, just after the item at `last` has arrived.
-spec fn is_held_on(width: Int, capacity: Int, last: Int, position: Int) -> Bool {
-  scale.is_mark(width, position)
-    and even.is_held(capacity, scale.rank_of(width, last) + 1, scale.rank_of(width, position))
+// The same as `is_held`, on any scale, just after the item at `last` has arrived.
+spec fn is_held_on(per_doubling: Int, capacity: Int, last: Int, position: Int) -> Bool {
+  scale.is_mark(per_doubling, position)
+    and even.is_held(
+      capacity,
+      scale.rank_of(per_doubling, last) + 1,
+      scale.rank_of(per_doubling, position),
+    )
 }
 
 proof fn mirror_is_at_least_period(capacity: Int, position: Int) {
@@ -97,13 +103,13 @@ proof fn ending_is_held_on(level: Int, capacity: Int, last: Int, position: Posit
   claim is_held_on(pow2(level), capacity, last, position % (1 << bits))
   decreases level
 
-  width = pow2(level)
+  per_doubling = pow2(level)
   ending = position % (1 << bits)
-  scale.ending_is_mark(width, position, bits)
+  scale.ending_is_mark(per_doubling, position, bits)
   if level == 0 or bits == 0 { return }
-  if scale.rank_of(width, position) % 2 == 1 {
-    rank_grows(width, ending, position)
-    mirror_is_at_least_period(capacity, scale.rank_of(width, ending))
+  if scale.rank_of(per_doubling, position) % 2 == 1 {
+    rank_grows(per_doubling, ending, position)
+    mirror_is_at_least_period(capacity, scale.rank_of(per_doubling, ending))
   } else {
     scale.scale_halves(pow2(level - 1), position)
     scale.scale_halves(pow2(level - 1), ending)

@@ -17,7 +17,7 @@ pub spec fn grid_bits(capacity: Capacity, count: Int) -> Int {
 }
 
 // How many positions the grid has in each doubling.
-pub spec fn grid_width(capacity: Capacity, count: Int) -> Int {
+pub spec fn grid_per_doubling(capacity: Capacity, count: Int) -> Int {
   pow2(grid_bits(capacity, count) - 1)
 }
 
@@ -46,7 +46,7 @@ proof fn grid_is_held_on(level: Int, zeros: Int, capacity: Int, last: Int, posit
 pub proof fn grid_is_held(capacity: Capacity, count: Count, position: Position) {
   require position < count, grid_bits(capacity, count) >= 1
   require ends_in_zeros(position, rounds(capacity, count))
-  require scale.is_mark(grid_width(capacity, count), position)
+  require scale.is_mark(grid_per_doubling(capacity, count), position)
   claim is_held(capacity, count, position)
 
   pow2_is_shift(Scale.for_capacity(capacity).bits - 1)
@@ -59,13 +59,14 @@ pub proof fn grid_is_held(capacity: Capacity, count: Count, position: Position) 
   )
 }
 
-proof fn rank_is_logarithmic(width: Int, capacity: Int, count: Int, position: Int) {
-  require width >= 1, 1 <= capacity <= 2 * width, 0 <= position <= count
-  claim 2 * scale.rank_of(width, position) < (gap_limit.half_doublings(capacity, count) + 5) * width
+proof fn rank_is_logarithmic(per_doubling: Int, capacity: Int, count: Int, position: Int) {
+  require per_doubling >= 1, 1 <= capacity <= 2 * per_doubling, 0 <= position <= count
+  claim 2 * scale.rank_of(per_doubling, position)
+    < (gap_limit.half_doublings(capacity, count) + 5) * per_doubling
   decreases count
 
   if count >= 2 * capacity {
-    rank_is_logarithmic(width, capacity, count / 2, position / 2)
+    rank_is_logarithmic(per_doubling, capacity, count / 2, position / 2)
   }
 }
 
@@ -81,19 +82,19 @@ pub proof fn grid_is_fine(capacity: Capacity, count: Count) {
   spec steps = gap_limit.half_doublings(capacity, count) + 4
   claim grid_bits(capacity, count) >= 1
   claim pow2(rounds(capacity, count)) <= steps
-  claim capacity < (steps + 1) * grid_width(capacity, count)
+  claim capacity < (steps + 1) * grid_per_doubling(capacity, count)
 
   level = Scale.for_capacity(capacity).bits - 1
-  width = pow2(level)
+  per_doubling = pow2(level)
   zeros = rounds(capacity, count)
   most = gap_limit.half_doublings(capacity, count) + 5
   pow2_is_shift(level)
   if zeros == 0 { return }
 
-  rank_is_logarithmic(width, capacity, count, count - 1)
+  rank_is_logarithmic(per_doubling, capacity, count, count - 1)
   if zeros > level {
     pow2_grows(level, zeros)
-    mul_monotonic(2 * width, pow2(zeros), capacity)
+    mul_monotonic(2 * per_doubling, pow2(zeros), capacity)
     gap_limit.has_enough_slots(capacity, count)
   } else {
     pow2_of_sum(level - zeros, zeros)
@@ -101,11 +102,14 @@ pub proof fn grid_is_fine(capacity: Capacity, count: Count) {
   }
 }
 
-spec fn next_on_grid(width: Int, zeros: Int, position: Int) -> Int {
+spec fn next_on_grid(per_doubling: Int, zeros: Int, position: Int) -> Int {
   decreases max(zeros, 0) + max(position, 0)
 
-  if width < 1 or position < 0 or (zeros <= 0 and position < 2 * width) { return position + 1 }
-  2 * next_on_grid(width, max(zeros - 1, 0), position / 2)
+  if per_doubling < 1 or position < 0 or (zeros <= 0 and position < 2 * per_doubling) {
+    return position + 1
+  }
+
+  2 * next_on_grid(per_doubling, max(zeros - 1, 0), position / 2)
 }
 
 proof fn next_is_near(level: Int, zeros: Int, position: Int) {
@@ -129,8 +133,8 @@ pub proof fn gap_is_allowed(capacity: Capacity, count: Count, from: Position, to
   claim gap_limit.allows(capacity, count, to - from, from)
 
   grid_is_fine(capacity, count)
-  width = grid_width(capacity, count)
-  next = next_on_grid(width, rounds(capacity, count), from)
+  per_doubling = grid_per_doubling(capacity, count)
+  next = next_on_grid(per_doubling, rounds(capacity, count), from)
   next_is_near(grid_bits(capacity, count) - 1, rounds(capacity, count), from)
   if next < count {
     grid_is_held(capacity, count, next)
@@ -138,8 +142,8 @@ pub proof fn gap_is_allowed(capacity: Capacity, count: Count, from: Position, to
   }
 
   pow2_is_shift(Scale.for_capacity(capacity).bits - 1)
-  mul_monotonic(to - from, next - from, width)
-  prove (to - from) * width <= max(capacity, from)
+  mul_monotonic(to - from, next - from, per_doubling)
+  prove (to - from) * per_doubling <= max(capacity, from)
   steps = gap_limit.half_doublings(capacity, count) + 4
-  mul_monotonic(capacity, 2 * steps * width, to - from)
+  mul_monotonic(capacity, 2 * steps * per_doubling, to - from)
 }

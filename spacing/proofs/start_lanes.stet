@@ -33,10 +33,10 @@ proof fn lately_held_on(
   require level >= 0, zeros >= 0, capacity >= 1, then >= 0, position >= 0
   require zeros < even.rounds(capacity, ranks)
 
-  spec width = pow2(level + zeros)
+  spec per_doubling = pow2(level + zeros)
 
-  require is_held_on(width, capacity, then, position)
-  require ranks <= scale.rank_of(width, position) + scale.rank_of(width, then) + 1
+  require is_held_on(per_doubling, capacity, then, position)
+  require ranks <= scale.rank_of(per_doubling, position) + scale.rank_of(per_doubling, then) + 1
 
   claim scale.is_mark(pow2(level), position)
 
@@ -62,25 +62,27 @@ pub proof fn lately_held_is_near_grid(
   claim scale.significant_bits(position) <= grid_bits(capacity, count) + 1
 
   level = Scale.for_capacity(capacity).bits - 1
-  width = pow2(level)
+  per_doubling = pow2(level)
   zeros = rounds(capacity, count)
   pow2_is_shift(level)
-  if zeros == 0 or position < 2 * width { return }
+  if zeros == 0 or position < 2 * per_doubling { return }
 
-  rank_grows(width, count - 1, 2 * then)
-  ranks = scale.rank_of(width, count - 1) + 1
+  rank_grows(per_doubling, count - 1, 2 * then)
+  ranks = scale.rank_of(per_doubling, count - 1) + 1
   lately_held_on(grid_bits(capacity, count), zeros - 1, capacity, ranks, then, position)
   scale.counts_bits(grid_bits(capacity, count), position)
 }
 
 // A position and the time at which it's overwritten have ranks that add up to a constant.
-spec fn rank_sum(width: Int, position: Int, time: Int) -> Int {
-  scale.rank_of(width, position) + scale.rank_of(width, time)
+spec fn rank_sum(per_doubling: Int, position: Int, time: Int) -> Int {
+  scale.rank_of(per_doubling, position) + scale.rank_of(per_doubling, time)
 }
 
-proof fn odd_rank(width: Int, position: Int) {
-  require width >= 1, scale.is_mark(2 * width, position), not scale.is_mark(width, position)
-  claim scale.rank_of(2 * width, position) % 2 == 1
+proof fn odd_rank(per_doubling: Int, position: Int) {
+  require per_doubling >= 1,
+    scale.is_mark(2 * per_doubling, position),
+    not scale.is_mark(per_doubling, position)
+  claim scale.rank_of(2 * per_doubling, position) % 2 == 1
 }
 
 proof fn outlasts_on(
@@ -94,15 +96,15 @@ proof fn outlasts_on(
 ) {
   require level >= 1, zeros >= 0, capacity >= 1
 
-  spec width = pow2(level + zeros)
+  spec per_doubling = pow2(level + zeros)
 
-  require width <= fine <= then, width <= other <= now
+  require per_doubling <= fine <= then, per_doubling <= other <= now
   require scale.is_mark(pow2(level), fine), not scale.is_mark(pow2(level - 1), fine)
   require scale.is_mark(pow2(level), other), ends_in_zeros(fine, zeros), ends_in_zeros(other, zeros)
-  require is_held_on(width, capacity, then, fine)
+  require is_held_on(per_doubling, capacity, then, fine)
   require rank_sum(pow2(level), other, now) <= rank_sum(pow2(level), fine, then)
 
-  claim is_held_on(width, capacity, now, other)
+  claim is_held_on(per_doubling, capacity, now, other)
 
   decreases zeros
 
@@ -113,7 +115,7 @@ proof fn outlasts_on(
   } else {
     half = pow2(level + zeros - 1)
     pow2_grows(level, level + zeros - 1)
-    scale.wider_has_mark(pow2(level), half, other / 2)
+    scale.finer_has_mark(pow2(level), half, other / 2)
     scale.scale_halves(half, fine)
     scale.scale_halves(half, then)
     scale.scale_halves(half, other)
@@ -170,18 +172,18 @@ pub proof fn half_outlasts(
   require 2 * other <= fine, other <= now <= 2 * then
   claim is_held(capacity, now + 1, other)
 
-  width = pow2(grid_bits(capacity, count))
-  rank_grows(width, 2 * other, fine)
-  rank_grows(width, now, 2 * then)
+  per_doubling = pow2(grid_bits(capacity, count))
+  rank_grows(per_doubling, 2 * other, fine)
+  rank_grows(per_doubling, now, 2 * then)
   outlasts(capacity, count, fine, then, other, now)
 }
 
-proof fn rank_grows_slowly(width: Int, a: Int, b: Int) {
-  require width >= 1, 0 <= a <= b
-  claim scale.rank_of(width, b) - scale.rank_of(width, a) <= b - a
+proof fn rank_grows_slowly(per_doubling: Int, a: Int, b: Int) {
+  require per_doubling >= 1, 0 <= a <= b
+  claim scale.rank_of(per_doubling, b) - scale.rank_of(per_doubling, a) <= b - a
   decreases b
 
-  if b >= 2 * width and a < b { rank_grows_slowly(width, a / 2, b / 2) }
+  if b >= 2 * per_doubling and a < b { rank_grows_slowly(per_doubling, a / 2, b / 2) }
 }
 
 proof fn within_half_a_doubling(level: Int, zeros: Int, a: Int, b: Int) {
