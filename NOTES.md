@@ -6,7 +6,8 @@
    one that I took back never comes back at all, and no reading is at or past the count.
 2. I lose no reading without cause. Misses leave the readings of a history that got every item, less
    the missed ones, and a take-back leaves every earlier reading that I had. Sleeping until the next
-   kept position loses none, and with the sleeping logger, nor does waking within my allowance.
+   kept position loses none, and with GUIDE.md's sleeping logger, nor does waking late by no more
+   than my allowance.
 3. The same spacing, capacity and count always leave the same positions in the same slots, whatever
    the items were and whichever version saved them. That's a storage format, which slot_order.stet
    defines, and it mustn't change.
@@ -26,11 +27,11 @@
    blanks. Taking items back takes about as long as missing those items would.
 10. When the count goes down, the slots listed as blank are exactly those that taking back would
     blank in a history with no blanks.
-11. The clock logger refuses a due position that's more than my limit from the count, either way,
+11. GUIDE.md's `log` refuses a due position that's more than my limit from the count, either way,
     and then changes nothing.
-12. If I follow the steps for items stored elsewhere, no item is ever read under another's position,
-    wherever a crash falls. A crash may cost the reading in the slot that was about to be written,
-    besides those that were due to be blanked.
+12. If I follow GUIDE.md's steps for items stored elsewhere, no item is ever read under another's
+    position, wherever a crash falls. A crash may cost the reading in the slot that was about to be
+    written, besides those that were due to be blanked.
 
 ## Other rules
 - Under recent spacing, the first item is overwritten like any other.

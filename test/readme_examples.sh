@@ -1,9 +1,10 @@
 #!/bin/sh
-# Users copy README.md's programs, so those in examples/ are tested and proved like any other code.
-# This expects README.md to show each of them as it is, less its claims and proofs, and no others.
+# Users copy the programs in README.md and GUIDE.md, so those are kept in examples/, where they're
+# tested and proved like any other code. This expects the two pages to show each of them as it is,
+# less its claims and proofs, and to show no others.
 set -eu
 
-pages=$(cat README.md)
+pages=$(cat README.md GUIDE.md)
 set -- examples/*.stet
 for example in "$@"; do
   block=$(
@@ -14,7 +15,7 @@ for example in "$@"; do
 
   case $pages in
     *"$block"*) ;;
-    *) printf 'README.md should show %s as:\n%s\n' "$example" "$block" >&2; exit 1 ;;
+    *) printf 'README.md or GUIDE.md should show %s as:\n%s\n' "$example" "$block" >&2; exit 1 ;;
   esac
 done
 
