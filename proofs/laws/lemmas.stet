@@ -82,7 +82,7 @@ proof fn same_readings_below<T: Owned + Copy>(earlier: PatchyHistory<T>, later: 
   prove every reading in earlier.readings() {
     any other in below { identical(reading, other) }
   } by {
-    reading_is_listed(later, reading)
+    reading_is_listed(later, reading)  // This is the same step as above, for the other history.
   }
 
   same_members_sorted(earlier.readings(), below, (a, b) => a.position < b.position)

@@ -175,7 +175,7 @@ proof fn rounding_is_shift(capacity: Capacity, last: Position) {
   if quotient > 0 {
     rounding_is_shift(capacity, last / 2)
     quotient_halves(last, capacity - 1)
-    scale.shift_halves(last, quotient.bit_width())
+    scale.shift_halves(last, quotient.bit_width())  // Half the number needs one less shift.
   }
 }
 
